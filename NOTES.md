@@ -1,0 +1,28 @@
+# Notes
+
+## Open questions about the spec
+
+- **Can two pairs with the same score end with different awards?** The spec says that tied pairs
+  receive identical awards, and also that a pair receives its largest. The two disagree when an
+  expert pair ties with a novice pair that also wins the novices' group. Here a tie is within a
+  group: both get the same there, and the novices may still take more from their own.
+- **Does a cap limit each pair's award, or first place before the others are worked out from it?**
+  Here it's each pair's award, after ties are shared, which is the order that the spec gives. So in
+  a large field, several of the top places may all receive the cap.
+- **Which player decides a pair's group?** Here it's the more experienced one. Some clubs average.
+- **What is a group's size?** Here it's every pair that competes in it, including those from lower
+  groups. That count is held against the minimum, and gives the group's tables. So a group with no
+  pairs of its own still gives awards.
+- **Which rounding is prescribed?** The spec doesn't say, so the club's tables must.
+- **Are North-South and East-West ranked apart?** Here a session is one field. For two winners, give
+  each direction as a session of its own, whose tables are then half of that direction's pairs.
+
+## Rules that must always hold
+
+1. Every pair is listed once. It's ranked in its own group and every group above it, and never in
+   one that it's too experienced for.
+2. A pair receives its largest award from any one group, and nothing more.
+3. Pairs that tie in a group receive identical awards there, in whole hundredths of a point.
+4. A group below the minimum size gives no awards, and its pairs still compete in higher groups.
+5. An award is what the club's tables say, rounded just once, and is never above a cap.
+6. A pair never receives less than one that scored no better and is at least as experienced.
