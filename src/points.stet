@@ -1,0 +1,57 @@
+// The arithmetic of an award, which is exact until it's rounded once, to hundredths of a point.
+
+must only panic explicitly
+
+pub type Points = Decimal(2) where it >= 0, "can't be negative"
+pub type PointsPerTable = Decimal(4) where it >= 0, "can't be negative"
+pub type Percent = Decimal(2) where it >= 0, "can't be negative"
+
+// Nine places hold any product of a rate (four), a number of tables (one) and a percentage (four).
+pub type ExactPoints = Decimal(9) where it >= 0
+
+// With `nearest`, exactly half a hundredth goes up.
+pub type Rounding = up | down | nearest
+
+// Returns what a place that pays 100% is worth, or none if that's more than an ExactPoints holds.
+// Two pairs make a table, and an odd pair makes half of one.
+pub fn full_award(per_table: PointsPerTable, pairs: Size, deals_percent: Percent) -> ExactPoints? {
+  spec exact = per_table.units * (pairs * 5) * deals_percent.units
+  claim if result is some(award) { award.units == exact } else { exact > Int.max_value() }
+
+  tenths_of_tables = pairs * 5
+  product = i128(per_table.units) * tenths_of_tables
+  units = try product.checked_mul(deals_percent.units)
+  ExactPoints.units(try Int.of(units))
+}
+
+// Returns each pair's part, when `sharing` pairs divide `percent` of the full award between them.
+pub fn share(full: ExactPoints, percent: Percent, sharing: Size, rounding: Rounding) -> Points {
+  require sharing >= 1, percent.units <= sharing * 100_00
+  claim result.units == rounded_share(full.units, percent.units, sharing, rounding)
+
+  // This product has 13 decimal places, of which 11 are rounded away.
+  total = i128(full.units) * percent.units
+  divisor = i128(sharing) * 100_000_000_000
+  mode: Round = match rounding {
+    :up => :ceiling
+    :down => :floor
+    :nearest => :half_up
+  }
+
+  hundredths = total.div_round(divisor, mode) else never
+  Points.units(Int(hundredths))
+}
+
+// What `share` should return, with each Decimal given as its units.
+pub spec fn rounded_share(full: Int, percent: Int, sharing: Int, rounding: Rounding) -> Int {
+  if sharing < 1 { 0 } else { rounded(full * percent, sharing * 100_000_000_000, rounding) }
+}
+
+spec fn rounded(numerator: Int, divisor: Int, rounding: Rounding) -> Int {
+  if divisor < 1 { return 0 }
+  match rounding {
+    :up => (numerator + divisor - 1) / divisor
+    :down => numerator / divisor
+    :nearest => (2 * numerator + divisor) / (2 * divisor)
+  }
+}
