@@ -1,0 +1,64 @@
+import ./samples { club_json, sample_club }
+
+test "a grade is found by its exact name" {
+  expect sample_club().grade("championship")?.points_per_table == 0.25
+  expect sample_club().grade("Club") is none
+}
+
+test "a band of deals lasts until the next begins" {
+  percents = [0, 11, 12, 17, 18, 23, 24, 1000].map(deals => sample_club().deal_band(deals)?.percent)
+  expect percents == [none, none, 60, 60, 80, 80, 100, 100]
+}
+
+test "a row of places lasts until the next begins" {
+  paid = [0, 2, 3, 4, 6, 7, 12, 1000].map(pairs => sample_club().place_row(pairs)?.percents.size)
+  expect paid == [none, none, 1, 2, 2, 3, 5, 5]
+}
+
+test "the minimum size holds even where there's a row for fewer pairs" {
+  strict = Club { ..sample_club(), minimum_pairs: 5 }
+  expect strict.place_row(4) is none
+  expect strict.place_row(5)?.from_pairs == 4
+}
+
+// Returns what's wrong with the example's tables once `from` has been changed to `to`.
+fn complaint(from: Str, to: Str) -> Text {
+  _ = json.decode_strict<Club>(club_json.replace(from, to)) catch e {
+    return "{e.path}: {e.reason}"
+  }
+
+  "nothing"
+}
+
+test "groups have to narrow from an open one" {
+  expect complaint(`"A"`, `"A", "under": 900`)
+    == "groups: must begin with the top group, which has no `under`"
+  expect complaint(`, "under": 100`, each("", `, "under": 500`, `, "under": 501`))
+    == "groups: must each have a lower `under` than the last"
+}
+
+test "names have to tell groups and grades apart" {
+  expect complaint(`"B"`, `"A"`) == "groups: can't repeat a name"
+  expect complaint(`"championship"`, `"club"`) == "grades: can't repeat a name"
+  expect complaint(`"B"`, `" "`) == "groups[1].name: can't be blank"
+}
+
+test "rows have to be in order, and cover every group that's large enough" {
+  expect complaint(`"from_deals": 18`, `"from_deals": 12`)
+    == "deals: must be in rising order of from_deals"
+  expect complaint(`"from_pairs": 7`, `"from_pairs": 4`)
+    == "places: must be in rising order of from_pairs"
+  expect complaint(`"minimum_pairs": 3`, `"minimum_pairs": 2`)
+    == ": places needs a row that covers minimum_pairs"
+}
+
+test "a lower place can't pay more, and no amount can be negative" {
+  expect complaint("[100, 70]", "[70, 100]")
+    == "places[1].percents: can't pay a place more than the one before it"
+  expect complaint("[100]", "[100.01]") == "places[0].percents[0]: must be from 0 to 100"
+  expect complaint("1.50", "-1.50") == "grades[0].cap: can't be negative"
+}
+
+test "a cap has to be in whole hundredths" {
+  expect complaint("1.50", "1.505") == "grades[0].cap: must have at most 2 digits after the point"
+}
