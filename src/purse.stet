@@ -1,0 +1,60 @@
+// What a group pays for each place, with ties shared and the cap applied.
+
+must only panic explicitly
+
+import ./club { PlacePercents }
+import ./points { ExactPoints, Percent, Points, Rounding }
+import ./ranking { Standing }
+
+pub data Purse {
+  full_award: ExactPoints,
+  percents: PlacePercents,
+  rounding: Rounding,
+  cap: Points?,
+}
+
+// What each pair receives for a place, or for a tie.
+pub data Prize {
+  percent: Percent,  // The total for all the places that the tie occupies.
+  uncapped: Points,
+  points: Points,
+}
+
+pub fn Purse.prize(self, standing: Standing) -> Prize {
+  require standing.sharing >= 1
+  claim result.points.units == @due(standing.ahead, standing.sharing)
+  claim if @cap is some(cap) { result.points <= cap }
+
+  // A tie may reach past the last place that's paid. All of its pairs still share what's there.
+  start = min(standing.ahead, @percents.size)
+  end = min(standing.ahead + standing.sharing, @percents.size)
+  percent = Percent.units(@percents[start..end].sum(place => place.units))
+  proof places_add_up(self, standing.ahead, standing.ahead + standing.sharing)
+  uncapped = points.share(@full_award, percent, standing.sharing, @rounding)
+  Prize { percent, uncapped, points: if @cap is some(cap) { min(uncapped, cap) } else { uncapped } }
+}
+
+// The hundredths of a point that each of `sharing` tied pairs is due, with `ahead` pairs above
+// them.
+pub spec fn Purse.due(self, ahead: Int, sharing: Int) -> Int {
+  percent = range_list(ahead, ahead + sharing).sum(index => @percent_at(index))
+  share = points.rounded_share(@full_award.units, percent, sharing, @rounding)
+  if @cap is some(cap) { min(share, cap.units) } else { share }
+}
+
+// The percentage, in units, for the place that has `index` places above it.
+spec fn Purse.percent_at(self, index: Int) -> Int {
+  if 0 <= index < @percents.size { @percents[index].units } else { 0 }
+}
+
+proof fn places_add_up(purse: Purse, from: Int, to: Int) {
+  require 0 <= from <= to
+
+  spec paid = purse.percents.size
+  claim range_list(from, to).sum(index => purse.percent_at(index))
+    == purse.percents[min(from, paid)..min(to, paid)].sum(place => place.units)
+
+  decreases to - from
+
+  if from < to { places_add_up(purse, from, to - 1) }
+}
