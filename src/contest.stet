@@ -1,0 +1,91 @@
+// The competition in one experience group: who is in it, what it pays, and where a score places.
+
+must only panic explicitly
+
+import ./club { Club, Grade, Group, Name }
+import ./points { Points }
+import ./purse { Prize, Purse }
+import ./ranking { Field, Score }
+import ./session { Session }
+
+pub data Contest { group: Name, field: Field, payout: Payout }
+
+pub type Payout = pays(Purse) | too_few_pairs | too_few_deals
+
+// How a pair did in one group.
+pub data Placing {
+  group: Name,
+  place: Size,    // One more than the number of pairs that scored better.
+  sharing: Size,  // How many pairs have this score, including this one.
+  prize: Prize?,  // This is none if the group gives no awards.
+}
+
+// The group's full award is more than an ExactPoints holds, which is about nine billion points.
+pub data TooLarge { group: Name }
+
+pub fn Contest.new(club: Club, grade: Grade, group: Group, session: Session) -> Contest {
+  claim if succeeds { result.is_for(club, grade, group, session) }
+
+  scores = session.pairs.filter(pair => pair.competes_in(group)).map(pair => pair.score)
+  payout = find_payout(club, grade, group, scores.size, session.deals)
+  Contest { group: group.name, field: Field(scores), payout }
+}
+
+fn find_payout(club: Club, grade: Grade, group: Group, pairs: Size, deals: Int) -> Payout {
+  claim if succeeds { result.follows_tables(club, grade, group, pairs, deals) }
+
+  row = club.place_row(pairs) else return :too_few_pairs
+  band = club.deal_band(deals) else return :too_few_deals
+  full_award = points.full_award(grade.points_per_table, pairs, band.percent)
+    else fail TooLarge { group: group.name }
+  cap = lower_cap(grade.cap, group.cap)
+  :pays(Purse { full_award, percents: row.percents, rounding: club.rounding, cap })
+}
+
+fn lower_cap(first: Points?, second: Points?) -> Points? {
+  claim result == first or result == second
+  claim if first is some(cap) { result is some(lower) and lower <= cap }
+  claim if second is some(cap) { result is some(lower) and lower <= cap }
+
+  if first is some(a) and second is some(b) { min(a, b) } else { first else second }
+}
+
+// The score has to be one of the field's.
+pub fn Contest.placing(self, score: Score) -> Placing {
+  require @field.standing(score).sharing >= 1
+
+  standing = @field.standing(score)
+  prize = if @payout is :pays(purse) { purse.prize(standing) } else { none }
+  Placing { group: @group, place: standing.ahead + 1, sharing: standing.sharing, prize }
+}
+
+pub fn Placing.points(self) -> Points { @prize?.points else 0 }
+
+// Whether this holds just the scores of the pairs that compete in the group, and pays by the
+// tables.
+pub spec fn Contest.is_for(self, club: Club, grade: Grade, group: Group, session: Session) -> Bool {
+  entrants = session.pairs.filter(pair => pair.competes_in(group))
+  @group == group.name
+    and is_permutation(@field.scores, entrants.map(pair => pair.score))
+    and @payout.follows_tables(club, grade, group, @field.scores.size, session.deals)
+}
+
+spec fn Payout.follows_tables(
+  self,
+  club: Club,
+  grade: Grade,
+  group: Group,
+  pairs: Size,
+  deals: Int,
+) -> Bool {
+  match self {
+    :too_few_pairs => pairs < club.minimum_pairs
+    :too_few_deals => pairs >= club.minimum_pairs and club.deal_band(deals) is none
+    :pays(purse) => club.place_row(pairs) is some(row)
+      and club.deal_band(deals) is some(band)
+      and purse.full_award.units == grade.points_per_table.units * (pairs * 5) * band.percent.units
+      and purse.percents == row.percents
+      and purse.rounding == club.rounding
+      and purse.cap == lower_cap(grade.cap, group.cap)
+  }
+}

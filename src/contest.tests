@@ -1,0 +1,63 @@
+import ./samples { pair, sample_club }
+
+// Two pairs each from groups A, B and C.
+fn six_pairs(deals: Size = 24) -> Session {
+  Session {
+    grade: "club",
+    deals,
+    pairs: [
+      pair("a1", 60, 900),
+      pair("a2", 45, 900),
+      pair("b1", 55, 200),
+      pair("b2", 40, 200),
+      pair("c1", 55, 10),
+      pair("c2", 45, 10),
+    ],
+  }
+}
+
+fn contest_in(group: Size, session: Session) -> Contest {
+  tables = sample_club()
+  Contest(tables, tables.grades[0], tables.groups[group], session)
+}
+
+test "a group is scaled by its own tables, and includes the pairs from below" {
+  expect contest_in(0, six_pairs()).placing(60).points() == 0.30
+  expect contest_in(1, six_pairs()).placing(55) == Placing {
+    group: "B",
+    place: 1,
+    sharing: 2,
+    prize: Prize { percent: 170, uncapped: 0.17, points: 0.17 },
+  }
+}
+
+test "a group below the minimum size is ranked, but gives no awards" {
+  novices = contest_in(2, six_pairs())
+  expect novices.payout is :too_few_pairs
+  expect novices.placing(55) == Placing { group: "C", place: 1, sharing: 1, prize: none }
+}
+
+test "a short session pays less, and one that's too short pays nothing" {
+  expect contest_in(0, six_pairs(deals: 18)).placing(60).points() == 0.24
+  expect contest_in(0, six_pairs(deals: 11)).payout is :too_few_deals
+}
+
+test "the lower of the grade's cap and the group's applies" {
+  (grade_cap, group_cap, expected): (Points?, Points?, Points) = each(
+    (none, none, 0.30),
+    (0.20, none, 0.20),
+    (none, 0.20, 0.20),
+    (0.20, 0.10, 0.10),
+    (0.10, 0.20, 0.10),
+  )
+  grade = Grade { name: "club", points_per_table: 0.10, cap: grade_cap }
+  group = Group { name: "A", cap: group_cap }
+  expect Contest(sample_club(), grade, group, six_pairs()).placing(60).points() == expected
+}
+
+test "an award that's too large to work out is refused" {
+  grade = Grade { name: "club", points_per_table: 9_000_000_000 }
+  expect Contest(sample_club(), grade, Group { name: "A" }, six_pairs()) fails TooLarge {
+    group: "A",
+  }
+}
