@@ -33,6 +33,10 @@ pub fn Contest.new(club: Club, grade: Grade, group: Group, session: Session) -> 
 
 fn find_payout(club: Club, grade: Grade, group: Group, pairs: Size, deals: Int) -> Payout {
   claim if succeeds { result.follows_tables(club, grade, group, pairs, deals) }
+  claim if fails {
+    club.deal_band(deals) is some(band)
+      and points.full_award(grade.points_per_table, pairs, band.percent) is none
+  }
 
   row = club.place_row(pairs) else return :too_few_pairs
   band = club.deal_band(deals) else return :too_few_deals
@@ -50,9 +54,8 @@ fn lower_cap(first: Points?, second: Points?) -> Points? {
   if first is some(a) and second is some(b) { min(a, b) } else { first else second }
 }
 
-// The score has to be one of the field's.
 pub fn Contest.placing(self, score: Score) -> Placing {
-  require @field.standing(score).sharing >= 1
+  proved require @field.scores.has(score)
 
   standing = @field.standing(score)
   prize = if @payout is :pays(purse) { purse.prize(standing) } else { none }

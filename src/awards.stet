@@ -1,0 +1,89 @@
+// The library's entry point, which turns a session's results into ranking points.
+
+must only panic explicitly
+
+import ./club { Club, Grade, Name }
+import ./contest { Contest, Placing, TooLarge }
+import ./points { Percent, Points }
+import ./session { Deals, Pair, Session }
+
+pub data Results {
+  grade: Grade,
+  deals: Deals,
+  deals_percent: Percent?,  // This is none if the session was too short to give awards.
+  contests: List<Contest>,  // One for each of the club's groups, from the top down.
+  awards: List<Award>,      // One for each pair, in the order that they were given.
+}
+
+pub data Award {
+  pair: Pair,
+  points: Points,
+  won_in: Name?,  // The highest group that paid this much, or none if the pair has no points.
+  placings: Placings,
+}
+
+// A pair's placing in each group, from the top down to its own.
+pub type Placings = List<Placing> where it.size >= 1
+
+pub type Refusal = unknown_grade(Text) | repeated_pair(Name)
+
+pub fn award_session(club: Club, session: Session) -> Results fails Refusal | TooLarge {
+  claim if succeeds { result.is_for(club, session) }
+  claim succeeds
+    == (club.grade(session.grade) is some(grade)
+      and repeated_name(session.pairs) is none
+      and every group in club.groups { not (Contest(club, grade, group, session) fails _) })
+
+  grade = club.grade(session.grade) else fail :unknown_grade(session.grade)
+  if repeated_name(session.pairs) is some(name) { fail :repeated_pair(name) }
+
+  contests = club.groups.map(group => Contest(club, grade, group, session))
+  awards = session.pairs.map(pair => award_pair(pair, contests[..pair.own_group(club) + 1]))
+  deals_percent = club.deal_band(session.deals)?.percent
+  Results { grade, deals: session.deals, deals_percent, contests, awards }
+}
+
+// A pair that's entered twice would be paid twice, and would push the others down a place.
+fn repeated_name(pairs: [Pair]) -> Name? {
+  claim (result is none) == every j in 0..pairs.size {
+    every i in 0..j { pairs[i].name != pairs[j].name }
+  }
+
+  var seen = Set<Text>()
+  for pair in pairs {
+    if not seen.add(pair.name) { return pair.name }
+  }
+
+  none
+}
+
+fn award_pair(pair: Pair, contests: [Contest]) -> Award {
+  require contests.size >= 1
+  proved require every contest in contests { contest.field.scores.has(pair.score) }
+  claim result.is_for(pair, contests)
+
+  placings = contests.map(contest => contest.placing(pair.score))
+  best = placings.max_by(placing => placing.points()) else never
+  points = best.points()
+  Award { pair, points, won_in: if points > 0 { best.group } else { none }, placings }
+}
+
+spec fn Results.is_for(self, club: Club, session: Session) -> Bool {
+  club.grade(session.grade) == @grade
+    and @contests.size == club.groups.size
+    and @awards.size == session.pairs.size
+    and every index, contest in @contests {
+      contest.is_for(club, @grade, club.groups[index], session)
+    }
+    and every index, pair in session.pairs {
+      @awards[index].is_for(pair, @contests[..pair.own_group(club) + 1])
+    }
+}
+
+spec fn Award.is_for(self, pair: Pair, contests: [Contest]) -> Bool {
+  @pair == pair
+    and @placings.size == contests.size
+    and every index, contest in contests { @placings[index] == contest.placing(pair.score) }
+    and every placing in @placings { placing.points() <= @points }
+    and any placing in @placings { placing.points() == @points }
+}

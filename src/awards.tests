@@ -1,0 +1,62 @@
+import ./ranking { Score }
+import ./samples { pair, sample_club }
+
+fn club_night(take pairs: List<Pair>) -> Results {
+  award_session(sample_club(), Session { grade: "club", deals: 24, pairs })
+}
+
+// Group A has four tables, and pays 0.40, 0.28 and 0.20. B and C are the same two tables, and pay
+// 0.20 and 0.14.
+fn eight_pairs(scores: [Score; 8]) -> Results {
+  club_night(List.filled_by(8, i => pair("pair {i}", scores[i], if i < 4 { 900 } else { 10 })))
+}
+
+fn paid(results: Results) -> List<Points> { results.awards.map(award => award.points) }
+
+test "a pair that places in several groups receives only its largest award" {
+  results = eight_pairs([70, 40, 41, 42, 60, 43, 30, 31])
+  expect paid(results) == [0.40, 0, 0, 0, 0.28, 0.20, 0, 0]
+  expect results.awards[4].placings.map(placing => placing.points()) == [0.28, 0.20, 0.20]
+  expect results.awards[4].won_in == "A"
+  expect results.awards[1].won_in is none
+}
+
+test "of groups that pay a pair the same, the highest is named" {
+  expect eight_pairs([70, 65, 60, 55, 50, 45, 40, 35]).awards[4].won_in == "B"
+}
+
+test "an expert pair and a novice pair tie in the top group, and the novices win more in theirs" {
+  results = eight_pairs([70, 65, 60, 30, 60, 45, 40, 35])
+  expect results.awards[2].placings[0] == results.awards[4].placings[0]
+  expect paid(results) == [0.40, 0.28, 0.10, 0, 0.20, 0.14, 0, 0]
+}
+
+test "the pairs of a group that's too small still compete above it" {
+  results =
+    club_night([pair("a1", 50, 900), pair("a2", 40, 900), pair("c1", 60, 10), pair("c2", 45, 10)])
+  expect paid(results) == [0.14, 0, 0.20, 0]
+}
+
+test "a session with no pairs has no awards" { expect club_night([]).awards.is_empty() }
+
+test "a session is refused for an unknown grade, a repeated pair or an enormous award" {
+  expect award_session(sample_club(), Session {
+    grade: "gala",
+    deals: 24,
+    pairs: [],
+  }) fails :unknown_grade("gala")
+
+  expect club_night([pair("x", 50, 0), pair("y", 50, 0), pair("x", 40, 0)]) fails :repeated_pair(
+    "x"
+  )
+
+  lavish = Club {
+    ..sample_club(),
+    grades: [Grade { name: "club", points_per_table: 9_000_000_000 }],
+  }
+
+  pairs = [pair("x", 50, 0), pair("y", 50, 0), pair("z", 40, 0)]
+  expect award_session(lavish, Session { grade: "club", deals: 24, pairs }) fails TooLarge {
+    group: "A",
+  }
+}
