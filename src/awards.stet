@@ -1,5 +1,7 @@
 // The library's entry point, which turns a session's results into ranking points.
 
+part promises
+
 must only panic explicitly
 
 import ./club { Club, Grade, Name }
@@ -68,7 +70,8 @@ fn award_pair(pair: Pair, contests: [Contest]) -> Award {
   Award { pair, points, won_in: if points > 0 { best.group } else { none }, placings }
 }
 
-spec fn Results.is_for(self, club: Club, session: Session) -> Bool {
+// Whether these are the right results. promises.stet proves the spec's rules from this.
+pub spec fn Results.is_for(self, club: Club, session: Session) -> Bool {
   club.grade(session.grade) == @grade
     and @contests.size == club.groups.size
     and @awards.size == session.pairs.size
@@ -80,10 +83,13 @@ spec fn Results.is_for(self, club: Club, session: Session) -> Bool {
     }
 }
 
+// Whether this has the pair's placing in each contest, and the largest of their awards.
 spec fn Award.is_for(self, pair: Pair, contests: [Contest]) -> Bool {
   @pair == pair
     and @placings.size == contests.size
-    and every index, contest in contests { @placings[index] == contest.placing(pair.score) }
+    and every index, contest in contests {
+      contest.field.scores.has(pair.score) and @placings[index] == contest.placing(pair.score)
+    }
     and every placing in @placings { placing.points() <= @points }
     and any placing in @placings { placing.points() == @points }
 }

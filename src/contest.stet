@@ -56,6 +56,10 @@ fn lower_cap(first: Points?, second: Points?) -> Points? {
 
 pub fn Contest.placing(self, score: Score) -> Placing {
   proved require @field.scores.has(score)
+  spec ahead = @field.scores.count(other => other > score)
+  spec sharing = @field.scores.count(other => other == score)
+  claim result.place == ahead + 1 and result.sharing == sharing
+  claim result.points().units == if @payout is :pays(purse) { purse.due(ahead, sharing) } else { 0 }
 
   standing = @field.standing(score)
   prize = if @payout is :pays(purse) { purse.prize(standing) } else { none }
@@ -91,4 +95,23 @@ spec fn Payout.follows_tables(
       and purse.rounding == club.rounding
       and purse.cap == lower_cap(grade.cap, group.cap)
   }
+}
+
+// Counting in a contest's field is the same as counting among the session's pairs.
+pub proof fn field_counts(
+  contest: Contest,
+  club: Club,
+  grade: Grade,
+  group: Group,
+  session: Session,
+  score: Score,
+) {
+  require contest.is_for(club, grade, group, session)
+
+  spec scores = contest.field.scores
+  claim scores.size == session.pairs.count(pair => pair.competes_in(group))
+  claim scores.count(other => other > score)
+    == session.pairs.count(pair => pair.competes_in(group) and pair.score > score)
+  claim scores.count(other => other == score)
+    == session.pairs.count(pair => pair.competes_in(group) and pair.score == score)
 }

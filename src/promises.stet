@@ -1,0 +1,98 @@
+// The rules in NOTES.md, proved from `Results.is_for`, which `award_session` claims of its answer.
+// In each, `at` is a pair's index in the session, and `level` is a group's index in the club.
+
+part of awards
+
+pub proof fn pairs_are_ranked_in_their_groups(
+  results: Results,
+  club: Club,
+  session: Session,
+  at: Size,
+  level: Size,
+) {
+  require results.is_for(club, session), at < session.pairs.size, level < club.groups.size
+
+  spec pair = session.pairs[at]
+  spec group = club.groups[level]
+  spec award = results.awards[at]
+  claim award.pair == pair and award.placings.size <= club.groups.size
+  claim (level < award.placings.size) == pair.competes_in(group)
+  claim if pair.competes_in(group) {
+    placing = award.placings[level]
+    placing.group == group.name
+      and placing.place
+        == 1 + session.pairs.count(other => other.competes_in(group) and other.score > pair.score)
+      and placing.sharing
+        == session.pairs.count(other => other.competes_in(group) and other.score == pair.score)
+  }
+
+  if pair.competes_in(group) {
+    find_placing(results, club, session, at, level)
+    contest.field_counts(results.contests[level], club, results.grade, group, session, pair.score)
+  }
+}
+
+pub proof fn tied_pairs_are_paid_alike(
+  results: Results,
+  club: Club,
+  session: Session,
+  at: Size,
+  other: Size,
+  level: Size,
+) {
+  require results.is_for(club, session), level < club.groups.size
+  require at < session.pairs.size, session.pairs[at].competes_in(club.groups[level])
+  require other < session.pairs.size, session.pairs[other].competes_in(club.groups[level])
+  require session.pairs[at].score == session.pairs[other].score
+  claim results.awards[at].placings[level] == results.awards[other].placings[level]
+}
+
+pub proof fn a_small_group_gives_nothing(
+  results: Results,
+  club: Club,
+  session: Session,
+  at: Size,
+  level: Size,
+) {
+  require results.is_for(club, session), level < club.groups.size
+  require at < session.pairs.size, session.pairs[at].competes_in(club.groups[level])
+  require session.pairs.count(pair => pair.competes_in(club.groups[level])) < club.minimum_pairs
+  claim results.awards[at].placings[level].points() == 0
+
+  find_placing(results, club, session, at, level)
+  contest.field_counts(
+    results.contests[level],
+    club,
+    results.grade,
+    club.groups[level],
+    session,
+    session.pairs[at].score,
+  )
+}
+
+pub proof fn no_group_pays_above_a_cap(
+  results: Results,
+  club: Club,
+  session: Session,
+  at: Size,
+  level: Size,
+) {
+  require results.is_for(club, session), level < club.groups.size
+  require at < session.pairs.size, session.pairs[at].competes_in(club.groups[level])
+
+  spec paid = results.awards[at].placings[level].points()
+  claim if club.groups[level].cap is some(cap) { paid <= cap }
+  claim if results.grade.cap is some(cap) { paid <= cap }
+
+  find_placing(results, club, session, at, level)
+}
+
+proof fn find_placing(results: Results, club: Club, session: Session, at: Size, level: Size) {
+  require results.is_for(club, session), level < club.groups.size
+  require at < session.pairs.size, session.pairs[at].competes_in(club.groups[level])
+
+  spec held = results.contests[level]
+  claim held.is_for(club, results.grade, club.groups[level], session)
+  claim held.field.scores.has(session.pairs[at].score) and level < results.awards[at].placings.size
+  claim results.awards[at].placings[level] == held.placing(session.pairs[at].score)
+}
