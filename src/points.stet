@@ -55,3 +55,45 @@ spec fn rounded(numerator: Int, divisor: Int, rounding: Rounding) -> Int {
     :nearest => (2 * numerator + divisor) / (2 * divisor)
   }
 }
+
+// If one tie's places average at least `middle` and another's at most that, rounding can't put the
+// second ahead.
+pub proof fn rounding_keeps_order(
+  full: Int,
+  rounding: Rounding,
+  middle: Int,
+  high: Int,
+  high_sharing: Int,
+  low: Int,
+  low_sharing: Int,
+) {
+  require full >= 0, high_sharing >= 1, low_sharing >= 1
+  require high >= middle * high_sharing, 0 <= low <= middle * low_sharing
+  claim rounded_share(full, high, high_sharing, rounding)
+    >= rounded_share(full, low, low_sharing, rounding)
+
+  prove middle >= 0
+
+  scaling_keeps_order(high, middle * high_sharing, full)
+  scaling_keeps_order(low, middle * low_sharing, full)
+  compare_with_one_place(full * high, high_sharing, full * middle, rounding)
+  compare_with_one_place(full * low, low_sharing, full * middle, rounding)
+}
+
+// Compares a share of `total` with an amount that one pair has to itself.
+proof fn compare_with_one_place(total: Int, sharing: Int, alone: Int, rounding: Rounding) {
+  require total >= 0, sharing >= 1, alone >= 0
+
+  spec shared = rounded(total, sharing * 100_000_000_000, rounding)
+  spec single = rounded(alone, 100_000_000_000, rounding)
+  claim if total >= alone * sharing { shared >= single }
+  claim if total <= alone * sharing { shared <= single }
+
+  spec boundary = single * 100_000_000_000
+  scaling_keeps_order(shared, single, sharing)
+  scaling_keeps_order(alone, boundary, sharing)
+  scaling_keeps_order(alone, boundary + 100_000_000_000, sharing)
+  scaling_keeps_order(alone, boundary - 100_000_000_000, sharing)
+  scaling_keeps_order(alone, boundary + 50_000_000_000, sharing)
+  scaling_keeps_order(alone, boundary - 50_000_000_000, sharing)
+}

@@ -87,6 +87,31 @@ pub proof fn no_group_pays_above_a_cap(
   find_placing(results, club, session, at, level)
 }
 
+// The harm that a director would hear about first: "We beat them, and they got more."
+pub proof fn doing_better_never_costs_points(
+  results: Results,
+  club: Club,
+  session: Session,
+  at: Size,
+  other: Size,
+) {
+  require results.is_for(club, session), at < session.pairs.size, other < session.pairs.size
+  require session.pairs[at].score >= session.pairs[other].score
+  require session.pairs[at].own_group(club) >= session.pairs[other].own_group(club)
+  claim results.awards[at].points >= results.awards[other].points
+
+  spec theirs = results.awards[other]
+  if theirs.placings.find_where(placing => placing.points() == theirs.points) is some(level) {
+    find_placing(results, club, session, at, level)
+    find_placing(results, club, session, other, level)
+    contest.better_score_wins_no_less(
+      results.contests[level],
+      session.pairs[at].score,
+      session.pairs[other].score,
+    )
+  }
+}
+
 proof fn find_placing(results: Results, club: Club, session: Session, at: Size, level: Size) {
   require results.is_for(club, session), level < club.groups.size
   require at < session.pairs.size, session.pairs[at].competes_in(club.groups[level])
