@@ -1,0 +1,81 @@
+// Lists each pair's award and how it was reached, for people to read.
+
+must only panic explicitly
+
+import printf
+import ./awards { Award, Results }
+import ./contest { Contest, Placing }
+import ./points { Rounding }
+import ./purse { Purse }
+
+pub fn text(results: Results) -> Text {
+  var lines: List<Text> = ["Grade: {results.grade.name}", "Deals: {results.deals}"]
+  for contest in results.contests { lines += [""] + contest_lines(contest, results) }
+
+  // The sort is stable, so tied pairs stay in the order that they were given.
+  var ranked = copy results.awards
+  ranked.sort_with((a, b) => a.pair.score > b.pair.score)
+  for award in ranked { lines += [""] + award_lines(award) }
+
+  // A line break or an escape in a name could otherwise forge a line of the report.
+  lines.map(line => printf.replace_control_chars(line) + "\n").join("")
+}
+
+fn contest_lines(contest: Contest, results: Results) -> List<Text> {
+  pairs = contest.field.scores.size
+  heading = "Group {contest.group}: {pairs.with_noun("pair", "pairs")}"
+  match contest.payout {
+    :too_few_pairs => [heading, "  No awards: the group is below the minimum size"]
+    :too_few_deals => [heading, "  No awards: too few deals were played"]
+    :pays(purse) => [heading] + purse_lines(purse, pairs, results)
+  }
+}
+
+fn purse_lines(purse: Purse, pairs: Size, results: Results) -> List<Text> {
+  rate = shortest(results.grade.points_per_table.text())
+  tables = if pairs % 2 == 0 {
+    (pairs / 2).with_noun("table", "tables")
+  } else {
+    "{pairs / 2}.5 tables"
+  }
+
+  deals_percent = results.deals_percent else panic("a session that pays has a band of deals")
+  scale = "{rate} a table x {tables} x {shortest(deals_percent.text())}% for the deals"
+  places = purse.percents.map(percent => "{shortest(percent.text())}%")
+  cap = if purse.cap is some(most) { ", and capped at {most}" } else { "" }
+  [
+    "  Full award: {scale} = {shortest(purse.full_award.text())}",
+    "  Places pay: {if places.is_empty() { "nothing" } else { places.join(", ") }}",
+    "  Awards are rounded {describe(purse.rounding)}{cap}",
+  ]
+}
+
+table describe(rounding: Rounding) -> Str {
+  :up      => "up"
+  :down    => "down"
+  :nearest => "to the nearest hundredth"
+}
+
+fn award_lines(award: Award) -> List<Text> {
+  own_group = award.placings[award.placings.size - 1].group
+  source = if award.won_in is some(group) { " from group {group}" } else { "" }
+  heading = "{award.pair.name} (group {own_group}, score {shortest(award.pair.score.text())})"
+  ["{heading}: {award.points}{source}"]
+    + award.placings.map(placing => "  {placing.group}: {places(placing)}, {working(placing)}")
+}
+
+fn places(placing: Placing) -> Text {
+  if placing.sharing == 1 { return "place {placing.place}" }
+  "tied for places {placing.place}-{placing.place + placing.sharing - 1}"
+}
+
+fn working(placing: Placing) -> Text {
+  prize = placing.prize else return "but the group gives no awards"
+  if prize.percent == 0 { return "unpaid" }
+
+  sharing = if placing.sharing > 1 { " shared by {placing.sharing}" } else { "" }
+  cap = if prize.points < prize.uncapped { ", capped at {prize.points}" } else { "" }
+  "{shortest(prize.percent.text())}% of the full award{sharing} comes to {prize.uncapped}{cap}"
+}
+
+fn shortest(decimal: Str) -> Text { decimal.without_trailing_zeros() }
