@@ -26,3 +26,16 @@
 4. A group below the minimum size gives no awards, and its pairs still compete in higher groups.
 5. An award is what the club's tables say, rounded just once, and is never above a cap.
 6. A pair never receives less than one that scored no better and is at least as experienced.
+
+## Other rules
+
+- Scores tie only if they're exactly equal. There's no tie-break.
+- The number of deals is the session's, so a pair that sat out a round is paid like the rest.
+- A share that rounds to 0.00 gives nothing. There's no minimum award.
+- If a row pays more places than the group has pairs, the spare places go to nobody.
+- If several groups pay a pair its largest award, the highest of them is named as the source.
+- A pair that takes its award from one group keeps its place in the others, so nobody moves up.
+- Names of pairs, groups and grades can't be blank, and are compared exactly as they're written.
+- A session with no pairs is valid, and has no awards.
+- The library returns pairs in the order that they were given. The report lists them from the
+  highest score down, with ties in the order given, and shows a control character as U+FFFD.
