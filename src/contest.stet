@@ -121,9 +121,6 @@ pub proof fn better_score_wins_no_less(contest: Contest, high: Score, low: Score
   claim contest.placing(high).points() >= contest.placing(low).points()
 
   if high > low and contest.payout is :pays(paid) {
-    spec scores = contest.field.scores
-    prove scores.count(other => other > high) + scores.count(other => other == high)
-      <= scores.count(other => other > low)
     purse.higher_is_due_no_less(paid, contest.field.standing(high), contest.field.standing(low))
   }
 }

@@ -72,10 +72,6 @@ pub proof fn rounding_keeps_order(
   claim rounded_share(full, high, high_sharing, rounding)
     >= rounded_share(full, low, low_sharing, rounding)
 
-  prove middle >= 0
-
-  scaling_keeps_order(high, middle * high_sharing, full)
-  scaling_keeps_order(low, middle * low_sharing, full)
   compare_with_one_place(full * high, high_sharing, full * middle, rounding)
   compare_with_one_place(full * low, low_sharing, full * middle, rounding)
 }
@@ -89,11 +85,11 @@ proof fn compare_with_one_place(total: Int, sharing: Int, alone: Int, rounding: 
   claim if total >= alone * sharing { shared >= single }
   claim if total <= alone * sharing { shared <= single }
 
+  // The amounts at which rounding changes its answer keep their order when they're scaled.
   spec boundary = single * 100_000_000_000
   scaling_keeps_order(shared, single, sharing)
   scaling_keeps_order(alone, boundary, sharing)
   scaling_keeps_order(alone, boundary + 100_000_000_000, sharing)
   scaling_keeps_order(alone, boundary - 100_000_000_000, sharing)
   scaling_keeps_order(alone, boundary + 50_000_000_000, sharing)
-  scaling_keeps_order(alone, boundary - 50_000_000_000, sharing)
 }

@@ -58,16 +58,6 @@ pub proof fn a_small_group_gives_nothing(
   require at < session.pairs.size, session.pairs[at].competes_in(club.groups[level])
   require session.pairs.count(pair => pair.competes_in(club.groups[level])) < club.minimum_pairs
   claim results.awards[at].placings[level].points() == 0
-
-  find_placing(results, club, session, at, level)
-  contest.field_counts(
-    results.contests[level],
-    club,
-    results.grade,
-    club.groups[level],
-    session,
-    session.pairs[at].score,
-  )
 }
 
 pub proof fn no_group_pays_above_a_cap(

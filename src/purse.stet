@@ -64,13 +64,12 @@ pub proof fn higher_is_due_no_less(purse: Purse, high: Standing, low: Standing) 
   require high.sharing >= 1, low.sharing >= 1, high.ahead + high.sharing <= low.ahead
   claim purse.due(high.ahead, high.sharing) >= purse.due(low.ahead, low.sharing)
 
+  // Each higher place pays at least the first of the lower ones, and each lower one at most that.
   spec middle = purse.percent_at(low.ahead)
   spec high_places = range_list(high.ahead, high.ahead + high.sharing)
   spec low_places = range_list(low.ahead, low.ahead + low.sharing)
   prove every index in high_places { middle <= purse.percent_at(index) <= 100_00 }
   prove every index in low_places { 0 <= purse.percent_at(index) <= middle }
-  sum_bounds(high_places, index => purse.percent_at(index), middle, 100_00)
-  sum_bounds(low_places, index => purse.percent_at(index), 0, middle)
   points.rounding_keeps_order(
     purse.full_award.units,
     purse.rounding,
