@@ -34,7 +34,22 @@ pub fn award_session(club: Club, session: Session) -> Results fails Refusal | To
   claim succeeds
     == (club.grade(session.grade) is some(grade)
       and repeated_name(session.pairs) is none
-      and every group in club.groups { not (Contest(club, grade, group, session) fails _) })
+      and every group in club.groups { not contest.is_too_large(club, grade, group, session) })
+
+  // The reason that's given for a refusal is true.
+  claim if fails Refusal(:unknown_grade(name)) {
+    name == session.grade and club.grade(name) is none
+  }
+
+  claim if fails Refusal(:repeated_pair(name)) {
+    session.pairs.count(pair => pair.name == name) >= 2
+  }
+
+  claim if fails TooLarge(refusal) {
+    club.grade(session.grade) is some(grade) and any group in club.groups {
+      group.name == refusal.group and contest.is_too_large(club, grade, group, session)
+    }
+  }
 
   grade = club.grade(session.grade) else fail :unknown_grade(session.grade)
   if repeated_name(session.pairs) is some(name) { fail :repeated_pair(name) }
@@ -51,8 +66,12 @@ fn repeated_name(pairs: [Pair]) -> Name? {
     every i in 0..j { pairs[i].name != pairs[j].name }
   }
 
+  claim if result is some(name) { pairs.count(pair => pair.name == name) >= 2 }
+
   var seen = Set<Text>()
-  for pair in pairs {
+  for at, pair in pairs {
+    invariant every name in seen { pairs[..at].count(other => other.name == name) >= 1 }
+
     if not seen.add(pair.name) { return pair.name }
   }
 

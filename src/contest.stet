@@ -25,18 +25,21 @@ pub data TooLarge { group: Name }
 
 pub fn Contest.new(club: Club, grade: Grade, group: Group, session: Session) -> Contest {
   claim if succeeds { result.is_for(club, grade, group, session) }
+  claim fails == is_too_large(club, grade, group, session)
+  claim if fails TooLarge(refusal) { refusal.group == group.name }
 
   scores = session.pairs.filter(pair => pair.competes_in(group)).map(pair => pair.score)
+  prove scores.size == session.pairs.count(pair => pair.competes_in(group))
   payout = find_payout(club, grade, group, scores.size, session.deals)
   Contest { group: group.name, field: Field(scores), payout }
 }
 
 fn find_payout(club: Club, grade: Grade, group: Group, pairs: Size, deals: Int) -> Payout {
   claim if succeeds { result.follows_tables(club, grade, group, pairs, deals) }
-  claim if fails {
-    club.deal_band(deals) is some(band)
-      and points.full_award(grade.points_per_table, pairs, band.percent) is none
-  }
+  claim fails
+    == (pairs >= club.minimum_pairs
+      and club.deal_band(deals) is some(band)
+      and grade.points_per_table.units * (pairs * 5) * band.percent.units > Int.max_value())
 
   row = club.place_row(pairs) else return :too_few_pairs
   band = club.deal_band(deals) else return :too_few_deals
@@ -67,6 +70,14 @@ pub fn Contest.placing(self, score: Score) -> Placing {
 }
 
 pub fn Placing.points(self) -> Points { @prize?.points else 0 }
+
+// Whether the group gives awards, and its full award is above 9,223,372,036.854775807 points.
+pub spec fn is_too_large(club: Club, grade: Grade, group: Group, session: Session) -> Bool {
+  pairs = session.pairs.count(pair => pair.competes_in(group))
+  pairs >= club.minimum_pairs
+    and club.deal_band(session.deals) is some(band)
+    and grade.points_per_table.units * (pairs * 5) * band.percent.units > 9_223_372_036_854_775_807
+}
 
 // Whether this holds just the scores of the pairs that compete in the group, and pays by the
 // tables.

@@ -61,3 +61,21 @@ test "an award that's too large to work out is refused" {
     group: "A",
   }
 }
+
+test "only a group that gives awards is refused, and only above the limit" {
+  // Six pairs make three tables, so these come to 9,223,372,036.8546 and 9,223,372,036.8549.
+  largest = Grade { name: "club", points_per_table: 3_074_457_345.6182 }
+  too_large = Grade { name: "club", points_per_table: 3_074_457_345.6183 }
+  tables = sample_club()
+  [open, _, novices] = tables.groups else panic("the example has three groups")
+
+  expect Contest(tables, largest, open, six_pairs()).placing(60).points() == 9_223_372_036.85
+  expect Contest(tables, too_large, open, six_pairs()) fails TooLarge { group: "A" }
+  expect Contest(tables, too_large, open, six_pairs(deals: 11)).payout is :too_few_deals
+  expect Contest(
+    tables,
+    Grade { ..largest, points_per_table: 900_000_000_000 },
+    novices,
+    six_pairs(),
+  ).payout is :too_few_pairs
+}
