@@ -92,6 +92,8 @@ fn award_pair(pair: Pair, contests: [Contest]) -> Award {
 // Whether these are the right results. promises.stet proves the spec's rules from this.
 pub spec fn Results.is_for(self, club: Club, session: Session) -> Bool {
   club.grade(session.grade) == @grade
+    and @deals == session.deals
+    and @deals_percent == club.deal_band(session.deals)?.percent
     and @contests.size == club.groups.size
     and @awards.size == session.pairs.size
     and every index, contest in @contests {

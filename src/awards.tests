@@ -37,6 +37,12 @@ test "the pairs of a group that's too small still compete above it" {
   expect paid(results) == [0.14, 0, 0.20, 0]
 }
 
+test "the results give the deals that were played, and their band's percentage" {
+  (deals, percent): (Deals, Percent?) = each((0, none), (11, none), (17, 60), (24, 100), (33, 100))
+  results = award_session(sample_club(), Session { grade: "club", deals, pairs: [] })
+  expect (results.deals, results.deals_percent) == (deals, percent)
+}
+
 test "a session with no pairs has no awards" { expect club_night([]).awards.is_empty() }
 
 test "a session is refused for an unknown grade, a repeated pair or an enormous award" {

@@ -60,6 +60,54 @@ pub proof fn a_small_group_gives_nothing(
   claim results.awards[at].placings[level].points() == 0
 }
 
+// README.md's steps 1 to 3, from the club's tables and the session to each figure of the working.
+pub proof fn the_working_follows_the_tables(
+  results: Results,
+  club: Club,
+  session: Session,
+  at: Size,
+  level: Size,
+) {
+  require results.is_for(club, session), level < club.groups.size
+  require at < session.pairs.size, session.pairs[at].competes_in(club.groups[level])
+
+  spec group = club.groups[level]
+  spec pairs = session.pairs.count(pair => pair.competes_in(group))
+  spec placing = results.awards[at].placings[level]
+  claim (placing.prize is not none)
+    == (pairs >= club.minimum_pairs and session.deals >= club.deals[0].from_deals)
+  claim if placing.prize is some(prize) {
+    results.contests[level].payout is :pays(purse)
+      and results.deals_percent is some(for_deals)
+      and purse.full_award.units
+        == results.grade.points_per_table.units * (pairs * 5) * for_deals.units
+      and club.place_row(pairs)?.percents == purse.percents
+      and prize.percent.units == purse.pooled_percent(placing.place - 1, placing.sharing)
+      and prize.uncapped.units == points.rounded_share(
+        purse.full_award.units, prize.percent.units, placing.sharing, club.rounding,
+      )
+  }
+
+  // Only a cap can take anything off. That both caps hold is the next rule.
+  claim if placing.prize is some(prize) {
+    placing.points() == prize.points
+      and prize.points <= prize.uncapped
+      and (prize.points == prize.uncapped
+        or group.cap == prize.points
+        or results.grade.cap == prize.points)
+  }
+
+  find_placing(results, club, session, at, level)
+  contest.field_counts(
+    results.contests[level],
+    club,
+    results.grade,
+    group,
+    session,
+    session.pairs[at].score,
+  )
+}
+
 pub proof fn no_group_pays_above_a_cap(
   results: Results,
   club: Club,

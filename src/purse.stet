@@ -22,7 +22,7 @@ pub data Prize {
 
 pub fn Purse.prize(self, standing: Standing) -> Prize {
   require standing.sharing >= 1
-  claim result.points.units == @due(standing.ahead, standing.sharing)
+  claim result.is_for(self, standing.ahead, standing.sharing)
   claim if @cap is some(cap) { result.points <= cap }
 
   // A tie may reach past the last place that's paid. All of its pairs still share what's there.
@@ -34,12 +34,25 @@ pub fn Purse.prize(self, standing: Standing) -> Prize {
   Prize { percent, uncapped, points: if @cap is some(cap) { min(uncapped, cap) } else { uncapped } }
 }
 
+// Whether each step of the working is right, for `sharing` tied pairs with `ahead` above them.
+pub spec fn Prize.is_for(self, purse: Purse, ahead: Int, sharing: Int) -> Bool {
+  @percent.units == purse.pooled_percent(ahead, sharing)
+    and @uncapped.units
+      == points.rounded_share(purse.full_award.units, @percent.units, sharing, purse.rounding)
+    and @points.units == purse.due(ahead, sharing)
+}
+
 // The hundredths of a point that each of `sharing` tied pairs is due, with `ahead` pairs above
 // them.
 pub spec fn Purse.due(self, ahead: Int, sharing: Int) -> Int {
-  percent = range_list(ahead, ahead + sharing).sum(index => @percent_at(index))
+  percent = @pooled_percent(ahead, sharing)
   share = points.rounded_share(@full_award.units, percent, sharing, @rounding)
   if @cap is some(cap) { min(share, cap.units) } else { share }
+}
+
+// The total percentage, in units, for all the places that a tie occupies.
+pub spec fn Purse.pooled_percent(self, ahead: Int, sharing: Int) -> Int {
+  range_list(ahead, ahead + sharing).sum(index => @percent_at(index))
 }
 
 // The percentage, in units, for the place that has `index` places above it.
