@@ -104,7 +104,7 @@ pub spec fn Results.is_for(self, club: Club, session: Session) -> Bool {
     }
 }
 
-// Whether this has the pair's placing in each contest, and the largest of their awards.
+// Whether this has the pair's placing in each contest, the largest award, and its source.
 spec fn Award.is_for(self, pair: Pair, contests: [Contest]) -> Bool {
   @pair == pair
     and @placings.size == contests.size
@@ -112,5 +112,15 @@ spec fn Award.is_for(self, pair: Pair, contests: [Contest]) -> Bool {
       contest.field.scores.has(pair.score) and @placings[index] == contest.placing(pair.score)
     }
     and every placing in @placings { placing.points() <= @points }
-    and any placing in @placings { placing.points() == @points }
+    and any level in 0..@placings.size {
+      @is_first_paid_in(level)
+        and @won_in == if @points > 0 { some(contests[level].group) } else { none }
+    }
+}
+
+// Whether the group at this level paid the pair its award, and each higher one paid it less.
+pub spec fn Award.is_first_paid_in(self, level: Int) -> Bool {
+  0 <= level < @placings.size
+    and @placings[level].points() == @points
+    and every higher in 0..level { @placings[higher].points() < @points }
 }

@@ -56,7 +56,13 @@ pub type PlacePercents = List<PlacePercent>
 
 pub type PlacePercent = Decimal(2) where 0 <= it <= 100, "must be from 0 to 100"
 
-fn are_distinct(names: [Name]) -> Bool { Set.of(names).size == names.size }
+fn are_distinct(names: [Name]) -> Bool {
+  claim result == every j in 0..names.size {
+    every i in 0..j { names[i] != names[j] }
+  }
+
+  Set.of(names).size == names.size
+}
 
 fn Group.is_below(self, higher: Group) -> Bool {
   limit = @under else return false

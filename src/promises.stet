@@ -32,6 +32,41 @@ pub proof fn pairs_are_ranked_in_their_groups(
   }
 }
 
+pub proof fn a_pair_receives_its_largest_award(
+  results: Results,
+  club: Club,
+  session: Session,
+  at: Size,
+) {
+  require results.is_for(club, session), at < session.pairs.size
+
+  spec award = results.awards[at]
+  claim every placing in award.placings { placing.points() <= award.points }
+  claim any placing in award.placings { placing.points() == award.points }
+}
+
+pub proof fn the_source_is_the_highest_group_that_paid(
+  results: Results,
+  club: Club,
+  session: Session,
+  at: Size,
+  level: Size,
+) {
+  require results.is_for(club, session), at < session.pairs.size, level < club.groups.size
+
+  spec award = results.awards[at]
+  claim (award.won_in is none) == (award.points == 0)
+  claim (award.won_in == club.groups[level].name)
+    == (award.points > 0 and award.is_first_paid_in(level))
+
+  // A name stands for just one group.
+  spec names = club.groups.map(group => group.name)
+  prove every other in 0..names.size { other == level or names[other] != names[level] }
+  prove every other, group in club.groups {
+    other == level or group.name != club.groups[level].name
+  }
+}
+
 pub proof fn tied_pairs_are_paid_alike(
   results: Results,
   club: Club,
