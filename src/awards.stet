@@ -7,6 +7,7 @@ must only panic explicitly
 import ./club { Club, Grade, Name }
 import ./contest { Contest, Placing, TooLarge }
 import ./points { Percent, Points }
+import ./purse
 import ./session { Deals, Pair, Session }
 
 pub data Results {

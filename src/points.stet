@@ -56,6 +56,20 @@ spec fn rounded(numerator: Int, divisor: Int, rounding: Rounding) -> Int {
   }
 }
 
+// Rounding moves a share by less than a hundredth, and only in the way that the club chose. So tied
+// pairs can't together gain or lose more than that each.
+pub proof fn rounding_stays_close(full: Int, percent: Int, sharing: Int, rounding: Rounding) {
+  require full >= 0, percent >= 0, sharing >= 1
+
+  spec hundredth_each = sharing * 100_000_000_000
+  spec gain = rounded_share(full, percent, sharing, rounding) * hundredth_each - full * percent
+  claim match rounding {
+    :up => 0 <= gain < hundredth_each
+    :down => -hundredth_each < gain <= 0
+    :nearest => -hundredth_each < 2 * gain <= hundredth_each
+  }
+}
+
 // If one tie's places average at least `middle` and another's at most that, rounding can't put the
 // second ahead.
 pub proof fn rounding_keeps_order(

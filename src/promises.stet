@@ -112,14 +112,14 @@ pub proof fn the_working_follows_the_tables(
   claim (placing.prize is not none)
     == (pairs >= club.minimum_pairs and session.deals >= club.deals[0].from_deals)
   claim if placing.prize is some(prize) {
-    results.contests[level].payout is :pays(purse)
+    results.contests[level].payout is :pays(paid)
       and results.deals_percent is some(for_deals)
-      and purse.full_award.units
+      and paid.full_award.units
         == results.grade.points_per_table.units * (pairs * 5) * for_deals.units
-      and club.place_row(pairs)?.percents == purse.percents
-      and prize.percent.units == purse.pooled_percent(placing.place - 1, placing.sharing)
+      and club.place_row(pairs)?.percents == paid.percents
+      and prize.percent.units == paid.pooled_percent(placing.place - 1, placing.sharing)
       and prize.uncapped.units == points.rounded_share(
-        purse.full_award.units, prize.percent.units, placing.sharing, club.rounding,
+        paid.full_award.units, prize.percent.units, placing.sharing, club.rounding,
       )
   }
 
@@ -182,6 +182,38 @@ pub proof fn doing_better_never_costs_points(
       session.pairs[at].score,
       session.pairs[other].score,
     )
+  }
+}
+
+// With the rule above, this says that being the newer players never costs a pair points.
+pub proof fn less_experience_never_means_a_higher_group(club: Club, newer: Pair, older: Pair) {
+  require every held in newer.experience {
+    any more in older.experience { held <= more }
+  }
+
+  claim newer.own_group(club) >= older.own_group(club)
+}
+
+// Points are for finishing well, so rounding up can't give any to the rest of the field.
+pub proof fn nothing_is_paid_past_the_last_paid_place(
+  results: Results,
+  club: Club,
+  session: Session,
+  at: Size,
+  level: Size,
+) {
+  require results.is_for(club, session), level < club.groups.size
+  require at < session.pairs.size, session.pairs[at].competes_in(club.groups[level])
+
+  spec pairs = session.pairs.count(pair => pair.competes_in(club.groups[level]))
+  spec placing = results.awards[at].placings[level]
+  claim if club.place_row(pairs) is some(row) and placing.place > row.percents.size {
+    placing.points() == 0
+  }
+
+  the_working_follows_the_tables(results, club, session, at, level)
+  if results.contests[level].payout is :pays(paid) and placing.place > paid.percents.size {
+    purse.unpaid_places_pool_nothing(paid, placing.place - 1, placing.sharing)
   }
 }
 

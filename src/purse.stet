@@ -72,6 +72,13 @@ proof fn places_add_up(purse: Purse, from: Int, to: Int) {
   if from < to { places_add_up(purse, from, to - 1) }
 }
 
+pub proof fn unpaid_places_pool_nothing(purse: Purse, ahead: Size, sharing: Size) {
+  require ahead >= purse.percents.size
+  claim purse.pooled_percent(ahead, sharing) == 0
+
+  places_add_up(purse, ahead, ahead + sharing)
+}
+
 // However the ties fall, a higher place is never due less than a lower one.
 pub proof fn higher_is_due_no_less(purse: Purse, high: Standing, low: Standing) {
   require high.sharing >= 1, low.sharing >= 1, high.ahead + high.sharing <= low.ahead
