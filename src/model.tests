@@ -1,120 +1,141 @@
 // Compares the library with a slow model, which was written from the spec and calls none of it.
-import ./awards
-import ./club { Club, DealBand, Grade, Group, PlacePercent, PlaceRow }
-import ./points { Points, PointsPerTable, Percent, Rounding }
+import ./awards { Award, Results }
+import ./club { Club, Grade, Group, Name }
+import ./contest { Payout, Placing }
+import ./draws { Draw }
+import ./points { ExactPoints, Percent, Points }
+import ./purse { Prize, Purse }
 import ./ranking { Score }
 import ./session { Pair, Session }
 
-// These ranges are narrow, so that scores often tie, and values often fall exactly on a limit.
-type Few = Int where 0 <= it <= 5
-type Cents = Int where 0 <= it <= 150
-type Parts = Int where 0 <= it <= 100_00
-
-data Entry { score: Few, first_held: Few, second_held: Few }
-
-// The choices that make up a club and a session. Every one of them is valid.
-data Draw {
-  entries: [Entry; 16],
-  absent: Int where 0 <= it <= 16,
-  deals: Few,
-  minimum: Few,
-  rate: Parts,
-  short_percent: Parts,
-  small_places: [Parts; 2],
-  large_places: [Parts; 6],
-  caps: [Cents?; 4],
-  rounding: Rounding,
+fn is_in(pair: Pair, group: Group) -> Bool {
+  not pair.experience.any(held => group.under is some(limit) and held >= limit)
 }
 
-fn Draw.cap(self, index: Int) -> Points? { @caps[index].map(cents => Points.units(cents)) }
-
-fn falling(parts: [Parts]) -> List<PlacePercent> {
-  parts.sorted().reversed().map(units => PlacePercent.units(units))
+fn model_grade(club: Club, session: Session) -> Grade {
+  club.grades.filter(grade => grade.name == session.grade)[0]
 }
 
-fn Draw.club(self) -> Club {
-  Club {
-    groups: [
-      Group { name: "A", cap: @cap(0) },
-      Group { name: "B", under: 5, cap: @cap(1) },
-      Group { name: "C", under: 2, cap: @cap(2) },
-    ],
-    minimum_pairs: @minimum + 1,
-    grades: [Grade { name: "club", points_per_table: PointsPerTable.units(@rate), cap: @cap(3) }],
-    deals: [
-      DealBand { from_deals: 1, percent: Percent.units(@short_percent) },
-      DealBand { from_deals: 3, percent: 125 },
-    ],
-    places: [
-      PlaceRow { from_pairs: 1, percents: falling(@small_places) },
-      PlaceRow { from_pairs: 7, percents: falling(@large_places) },
-    ],
-    rounding: @rounding,
+fn model_deals_percent(club: Club, session: Session) -> Percent? {
+  reached = club.deals.count(band => session.deals >= band.from_deals)
+  if reached == 0 { none } else { club.deals[reached - 1].percent }
+}
+
+// A group's scores, from the highest down.
+fn model_field(session: Session, group: Group) -> List<Score> {
+  var scores = List<Score>()
+  for pair in session.pairs {
+    if is_in(pair, group) {
+      scores.insert(scores.count(other => other > pair.score), pair.score)
+    }
   }
+
+  scores
 }
 
-fn Draw.session(self) -> Session {
-  pairs = List.filled_by(16 - @absent, index => {
-    entry = @entries[index]
-    experience = [Points(entry.first_held), Points(entry.second_held)]
-    Pair { name: "pair {index}", score: Score(entry.score - 2), experience }
+fn model_payout(club: Club, session: Session, group: Group) -> Payout {
+  pairs = session.pairs.count(pair => is_in(pair, group))
+  if pairs < club.minimum_pairs { return :too_few_pairs }
+  deals_percent = model_deals_percent(club, session) else return :too_few_deals
+
+  grade = model_grade(club, session)
+  billionths = i128(1_000_000_000) * grade.points_per_table.units * pairs * deals_percent.units
+    / (1_0000 * 2 * 100_00)
+  :pays(Purse {
+    full_award: ExactPoints.units(Int(billionths)),
+    percents: club.places[club.places.count(row => pairs >= row.from_pairs) - 1].percents,
+    rounding: club.rounding,
+    cap: [grade.cap, group.cap].filter_map(cap => cap).min(),
   })
-
-  Session { grade: "club", deals: @deals, pairs }
 }
 
-// Returns a pair's place in a group and its hundredths of a point, or none if it isn't in it.
-fn model(draw: Draw, group: Int, entry: Entry) -> (Int, Int)? {
-  limit = [1000, 5, 2][group]
-  if entry.first_held >= limit or entry.second_held >= limit { return none }
-
-  field = draw.entries[..16 - draw.absent]
-    .filter(other => other.first_held < limit and other.second_held < limit)
-    .sorted_by(other => -other.score)
-  table = (if field.size >= 7 { draw.large_places[..] } else { draw.small_places[..] }).sorted_by(
-    parts => -parts
-  )
-
-  var places = List<Int>(), pooled = 0
-  for index, other in field {
-    if other.score != entry.score { continue }
-    places.push(index + 1)
-    if index < table.size { pooled += table[index] }
+fn model_prize(purse: Purse, places: [Int]) -> Prize {
+  var pooled = 0
+  for place in places {
+    if place <= purse.percents.size { pooled += purse.percents[place - 1].units }
   }
 
-  if field.size <= draw.minimum or draw.deals == 0 { return (places[0], 0) }
-
-  // The award is the fraction top / bottom, in hundredths of a point.
-  deals_parts = if draw.deals >= 3 { 125_00 } else { draw.short_percent }
-  top = i128(100) * draw.rate * field.size * deals_parts * pooled
-  bottom = i128(10_000) * 2 * 100_00 * 100_00 * places.size
-  goes_up = match draw.rounding {
+  // The share is the fraction top / bottom, in hundredths of a point.
+  top = i128(100) * purse.full_award.units * pooled
+  bottom = i128(1_000_000_000) * 100_00 * places.size
+  goes_up = match purse.rounding {
     :up => top % bottom > 0
     :down => false
     :nearest => top % bottom * 2 >= bottom
   }
 
-  var cents = Int(top / bottom) + Int(goes_up)
-  for cap in [draw.caps[group], draw.caps[3]] {
-    if cap is some(most) and cents > most { cents = most }
-  }
-
-  (places[0], cents)
+  uncapped = Points.units(Int(top / bottom) + Int(goes_up))
+  paid = if purse.cap is some(most) and uncapped > most { most } else { uncapped }
+  Prize { percent: Percent.units(pooled), uncapped, points: paid }
 }
 
-test "every place and award matches the model" (draw: Draw) {
-  results = awards.award_session(draw.club(), draw.session())
-  expect results.awards.map(award => award.pair) == draw.session().pairs
+// Holds the groups' contests from the top down, and each pair keeps the best award so far.
+fn model_awards(club: Club, session: Session) -> List<Award> {
+  fields = club.groups.map(group => model_field(session, group))
+  payouts = club.groups.map(group => model_payout(club, session, group))
+  session.pairs.map(pair => {
+    var placings = List<Placing>(), best: Points = 0, won_in: Name? = none
+    for level, group in club.groups {
+      if not is_in(pair, group) { continue }
 
-  for index, award in results.awards {
-    expected = [0, 1, 2].filter_map(group => model(draw, group, draw.entries[index]))
-    expect award.placings.map(placing => (Int(placing.place), placing.points().units)) == expected
-    expect award.points.units == expected.map(((_, cents)) => cents).max()
-  }
+      var places = List<Int>()
+      for index, score in fields[level] {
+        if score == pair.score { places.push(index + 1) }
+      }
+
+      prize = if payouts[level] is :pays(purse) { model_prize(purse, places) } else { none }
+      placings.push(Placing { group: group.name, place: places[0], sharing: places.size, prize })
+      if prize is some(won) and won.points > best {
+        best = won.points
+        won_in = group.name
+      }
+    }
+
+    Award { pair, points: best, won_in, placings }
+  })
+}
+
+fn results_that_match_the_model(draw: Draw) -> Results {
+  (club, session) = draw.inputs()
+  results = awards.award_session(club, session)
+  expect results.grade == model_grade(club, session)
+  expect results.deals == session.deals
+  expect results.deals_percent == model_deals_percent(club, session)
+  expect results.contests.map(held => (held.group, held.field.scores.reversed(), held.payout))
+    == club.groups.map(
+      group => (group.name, model_field(session, group), model_payout(club, session, group))
+    )
+  expect results.awards == model_awards(club, session)
+  results
+}
+
+test "every award and all of its working match the model" (draw: Draw) {
+  _ = results_that_match_the_model(draw)
+}
+
+test "a field of each size matches the model, and those draws reach the hard cases" {
+  all = draws.one_of_each_size().map(draw => results_that_match_the_model(draw))
+  given = all.flat_map(results => results.awards)
+  placings = given.flat_map(award => award.placings)
+
+  expect [1, 2, 3, 4, 5, 6].all(groups => given.any(award => award.placings.size == groups))
+  expect all.any(results => results.grade.name == "grade 3")
+  expect all.any(results => results.contests.any(held => held.payout is :too_few_deals))
+  expect given.any(award => award.points > 0 and award.placings.any(own => own.prize is none))
+  expect given.any(award => award.won_in is some(group) and group != "Open")
+  expect given.any(
+    award => award.points > 0 and award.placings.count(own => own.points() == award.points) > 1
+  )
+  expect placings.any(placing => placing.sharing > 2 and placing.points() > 0)
+  expect placings.any(placing => placing.prize is some(prize) and 0 < prize.points < prize.uncapped)
+  expect placings.any(
+    placing => placing.prize is some(prize) and prize.percent > 0 and prize.uncapped == 0
+  )
 }
 
 test "the order in which pairs are entered makes no difference" (draw: Draw) {
-  backward = Session { ..draw.session(), pairs: draw.session().pairs.reversed() }
-  expect awards.award_session(draw.club(), backward).awards.reversed()
-    == awards.award_session(draw.club(), draw.session()).awards
+  (club, session) = draw.inputs()
+  backward = Session { ..session, pairs: session.pairs.reversed() }
+  expect awards.award_session(club, backward).awards.reversed()
+    == awards.award_session(club, session).awards
 }

@@ -1,0 +1,92 @@
+// Makes up clubs and sessions for the generated tests. Every one of them can be awarded.
+import random { Rng }
+import ./club { Club, DealBand, Grade, Group, PlacePercent, PlaceRow }
+import ./points { Percent, Points, PointsPerTable, Rounding }
+import ./ranking { Score }
+import ./session { Pair, Session }
+
+pub const most_pairs = 120
+
+pub data Draw { seed: Int, pairs: Int where 0 <= it <= most_pairs }
+
+pub fn one_of_each_size() -> List<Draw> {
+  List.filled_by(most_pairs + 1, pairs => Draw { seed: 0, pairs })
+}
+
+pub fn Draw.inputs(self) -> (Club, Session) {
+  // Generated seeds are often small, so each number of pairs has clubs of its own.
+  var rng = random.new(i128(@seed) * (most_pairs + 1) + @pairs)
+  club = draw_club(edit rng)
+  session = draw_session(edit rng, club, @pairs)
+  (club, session)
+}
+
+fn draw_club(edit rng: Rng) -> Club {
+  limits = rising(edit rng, 0, 6, one_of(edit rng, [2, 500_00]))[1..].reversed()
+  var groups: List<Group> = [Group { name: "Open", cap: draw_cap(edit rng) }]
+  for limit in limits {
+    groups.push(Group { name: "U{limit}", under: Points.units(limit), cap: draw_cap(edit rng) })
+  }
+
+  grades = List.filled_by(rng.between(1, 4), index => {
+    points_per_table =
+      PointsPerTable.units(amount(edit rng, one_of(edit rng, [100, 1_0000, 5000_0000])))
+    Grade { name: "grade {index}", points_per_table, cap: draw_cap(edit rng) }
+  })
+
+  deals = rising(edit rng, rng.between(1, 12), 4, 15)
+    .map(from_deals => DealBand { from_deals, percent: Percent.units(amount(edit rng, 200_00)) })
+  minimum_pairs = rng.between(1, one_of(edit rng, [3, 6, 30]))
+  places = rising(edit rng, rng.between(1, minimum_pairs), 6, one_of(edit rng, [6, 40]))
+    .map(from_pairs => PlaceRow { from_pairs, percents: draw_percents(edit rng) })
+  Club { groups, minimum_pairs, grades, deals, places, rounding: one_of(edit rng, Rounding.all) }
+}
+
+fn draw_percents(edit rng: Rng) -> List<PlacePercent> {
+  paid = rng.between(0, one_of(edit rng, [6, 30]))
+  List.filled_by(paid, _ => PlacePercent.units(amount(edit rng, 100_00))).sorted().reversed()
+}
+
+fn draw_cap(edit rng: Rng) -> Points? {
+  if rng.chance(0.6) { return none }
+  Points.units(amount(edit rng, one_of(edit rng, [1_50, 2000_00])))
+}
+
+// Scores often tie, and the deals and the experience are often on a limit or next to one.
+fn draw_session(edit rng: Rng, club: Club, size: Size) -> Session {
+  spread = one_of(edit rng, [0, 3, size, 1_000_000])
+  score_step = one_of(edit rng, [1, 2500, 10_0000])
+  limits = club.groups.map(group => group.under?.units else 3000_00)
+  pairs = List.filled_by(size, index => Pair {
+    name: "pair {rng.below(100)}.{index}",
+    score: Score.units(rng.between(-spread, spread) * score_step),
+    experience: [Points.units(near(edit rng, limits)), Points.units(near(edit rng, limits))],
+  })
+
+  grade = club.grades[rng.below(club.grades.size)].name
+  Session {
+    grade,
+    deals: near(edit rng, club.deals.map(band => Int(band.from_deals)) + [100]),
+    pairs,
+  }
+}
+
+// From one to `most` numbers, which start at `first` and rise by up to `step` at a time.
+fn rising(edit rng: Rng, first: Int, most: Int, step: Int) -> List<Int> {
+  var numbers: List<Int> = [first]
+  for index in 1..rng.between(1, most) { numbers.push(numbers[index - 1] + rng.between(1, step)) }
+  numbers
+}
+
+// A number from 0 to `most`, which is often a round one.
+fn amount(edit rng: Rng, most: Int) -> Int {
+  if rng.chance(0.5) { most / 10 * rng.between(0, 10) } else { rng.between(0, most) }
+}
+
+// A number that's within one of a limit, or else anywhere below it.
+fn near(edit rng: Rng, limits: [Int]) -> Int {
+  limit = one_of(edit rng, limits)
+  if rng.chance(0.7) { limit + rng.between(-1, 1) } else { rng.between(0, limit) }
+}
+
+fn one_of<T: Copy>(edit rng: Rng, choices: [T]) -> T { choices[rng.below(choices.size)] }
