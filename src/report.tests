@@ -1,4 +1,5 @@
 import ./club { Club, Grade, PlaceRow }
+import ./draws { Draw }
 import ./samples { pair, sample_club }
 import ./session { Session }
 
@@ -80,4 +81,99 @@ test "a name can't add a line to the report" {
   session = Session { grade: "club", deals: 24, pairs: [pair("Ann\nBob: 9.00", 50, 900)] }
   expect text(awards.award_session(sample_club(), session))
     .contains("\nAnn\u{FFFD}Bob: 9.00 (group A")
+}
+
+test "the report names the club's rounding" {
+  (rounding, words): (Rounding, Str) =
+    each((:up, "up"), (:down, "down"), (:nearest, "to the nearest hundredth"))
+  expect report_for(Club { ..sample_club(), rounding })
+    .contains("\n  Awards are rounded {words}, and capped at 1.50\n")
+}
+
+// What follows is a model of the report, which shares no code with it, even to write a number.
+
+// Writes a number that has `digits` decimal places, without the zeros at its end.
+fn figure(units: Int, digits: Size) -> Text {
+  if units < 0 { return "-" + figure(-units, digits) }
+  if digits == 0 { return "{units}" }
+  if units % 10 == 0 { return figure(units / 10, digits - 1) }
+
+  one = Int(10).pow(digits)
+  "{units / one}.{(units % one).zero_pad(digits)}"
+}
+
+fn hundredths(units: Int) -> Text { "{units / 100}.{(units % 100).zero_pad(2)}" }
+
+fn model_purse(purse: Purse, pairs: Int, club: Club, results: Results) -> Text {
+  for_deals = results.deals_percent else panic("the group pays")
+  var out = "  Full award: {figure(results.grade.points_per_table.units, 4)} a table"
+  out += " x {figure(pairs * 5, 1)} table{if pairs == 2 { "" } else { "s" }}"
+  out += " x {figure(for_deals.units, 2)}% for the deals = {figure(purse.full_award.units, 9)}\n"
+
+  out += "  Places pay:"
+  for index, percent in purse.percents {
+    out += "{if index > 0 { "," } else { "" }} {figure(percent.units, 2)}%"
+  }
+
+  if purse.percents.is_empty() { out += " nothing" }
+
+  out += "\n  Awards are rounded "
+  out += if club.rounding is :nearest { "to the nearest hundredth" } else { club.rounding.name }
+  if purse.cap is some(cap) { out += ", and capped at {hundredths(cap.units)}" }
+  out + "\n"
+}
+
+fn model_placing(placing: Placing) -> Text {
+  last = placing.place + placing.sharing - 1
+  is_tied = last > placing.place
+  var out = "  {placing.group}: "
+  out += if is_tied { "tied for places {placing.place}-{last}" } else { "place {last}" }
+  prize = placing.prize else return out + ", but the group gives no awards\n"
+  if prize.percent == 0 { return out + ", unpaid\n" }
+
+  out += ", {figure(prize.percent.units, 2)}% of the full award"
+  if is_tied { out += " shared by {placing.sharing}" }
+  out += " comes to {hundredths(prize.uncapped.units)}"
+  if prize.points != prize.uncapped { out += ", capped at {hundredths(prize.points.units)}" }
+  out + "\n"
+}
+
+fn model_report(club: Club, session: Session, results: Results) -> Text {
+  var out = "Grade: {session.grade}\nDeals: {session.deals}\n"
+  for level, group in club.groups {
+    pairs = results.awards.count(award => award.placings.size > level)
+    out += "\nGroup {group.name}: {pairs} pair{if pairs == 1 { "" } else { "s" }}\n"
+    out += match results.contests[level].payout {
+      :too_few_pairs => "  No awards: the group is below the minimum size\n"
+      :too_few_deals => "  No awards: too few deals were played\n"
+      :pays(purse) => model_purse(purse, pairs, club, results)
+    }
+  }
+
+  for score in Set.of(session.pairs.map(entry => entry.score.units)).keys().sorted().reversed() {
+    for award in results.awards {
+      if award.pair.score.units != score { continue }
+
+      own_group = club.groups[award.placings.size - 1].name
+      out += "\n{award.pair.name} (group {own_group}, score {figure(score, 4)}): "
+      out += hundredths(award.points.units)
+      if award.won_in is some(source) { out += " from group {source}" }
+      out += "\n"
+      for placing in award.placings { out += model_placing(placing) }
+    }
+  }
+
+  out
+}
+
+fn expect_the_models_report(draw: Draw) {
+  (club, session) = draw.inputs()
+  results = awards.award_session(club, session)
+  expect text(results) == model_report(club, session, results)
+}
+
+test "the whole report matches the model" (draw: Draw) { expect_the_models_report(draw) }
+
+test "the report on a field of each size matches the model" {
+  for draw in draws.one_of_each_size() { expect_the_models_report(draw) }
 }
