@@ -9,16 +9,25 @@ import ./points { Rounding }
 import ./purse { Purse }
 
 pub fn text(results: Results) -> Text {
+  // No name can send an escape to the terminal.
+  claim every byte in result.bytes { byte == '\n' or (byte >= ' ' and byte != 127) }
+
   var lines: List<Text> = ["Grade: {results.grade.name}", "Deals: {results.deals}"]
   for contest in results.contests { lines += [""] + contest_lines(contest, results) }
-
-  // The sort is stable, so tied pairs stay in the order that they were given.
-  var ranked = copy results.awards
-  ranked.sort_with((a, b) => a.pair.score > b.pair.score)
-  for award in ranked { lines += [""] + award_lines(award) }
+  for award in by_score(results.awards) { lines += [""] + award_lines(award) }
 
   // A line break or an escape in a name could otherwise forge a line of the report.
   lines.map(line => printf.replace_control_chars(line) + "\n").join("")
+}
+
+fn by_score(given: [Award]) -> List<Award> {
+  claim is_permutation(result, given)
+  claim every i in 1..result.size { result[i - 1].pair.score >= result[i].pair.score }
+  claim keeps_ties(result, given, (a, b) => a.pair.score > b.pair.score)
+
+  var ranked = copy given
+  ranked.sort_with((a, b) => a.pair.score > b.pair.score)
+  ranked
 }
 
 fn contest_lines(contest: Contest, results: Results) -> List<Text> {

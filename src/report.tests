@@ -1,4 +1,4 @@
-import ./club { Club, Grade, PlaceRow }
+import ./club { Club, Grade, Group, PlaceRow }
 import ./draws { Draw }
 import ./samples { pair, sample_club }
 import ./session { Session }
@@ -81,6 +81,24 @@ test "a name can't add a line to the report" {
   session = Session { grade: "club", deals: 24, pairs: [pair("Ann\nBob: 9.00", 50, 900)] }
   expect text(awards.award_session(sample_club(), session))
     .contains("\nAnn\u{FFFD}Bob: 9.00 (group A")
+}
+
+// Returns a report in which the only grade, group and pair all have this name.
+fn report_naming(name: Str) -> Text {
+  club = Club {
+    ..sample_club(),
+    groups: [Group { name }],
+    grades: [Grade { name, points_per_table: 1 }],
+    minimum_pairs: 1,
+    places: [PlaceRow { from_pairs: 1, percents: [100] }],
+  }
+
+  text(awards.award_session(club, Session { grade: name, deals: 24, pairs: [pair(name, 50, 0)] }))
+}
+
+test "a control character in any kind of name is replaced" {
+  control = each("\n", "\r", "\t", "\u{1B}", "\u{7F}", "\u{85}", "\u{9B}", "\u{2028}", "\u{202E}")
+  expect report_naming("x{control}y") == report_naming("x#y").replace("#", "\u{FFFD}")
 }
 
 test "the report names the club's rounding" {
