@@ -31,6 +31,8 @@ pub type Placings = List<Placing> where it.size >= 1
 pub type Refusal = unknown_grade(Text) | repeated_pair(Name)
 
 pub fn award_session(club: Club, session: Session) -> Results fails Refusal | TooLarge {
+  claim never panics
+  claim terminates
   claim if succeeds { result.is_for(club, session) }
   claim succeeds
     == (club.grade(session.grade) is some(grade)

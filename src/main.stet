@@ -35,6 +35,17 @@ fn read<T: Json + Owned>(file: cli.File) -> T {
 }
 
 fn run(options: Options) {
+  claim if succeeds {
+    any awards.award_session(tables, played) returned results {
+      read<Club>(_) returned tables
+        and read<Session>(_) returned played
+        and io.printed() == report.text(results).bytes
+    }
+  }
+
+  // A mistake in either file never leads to part of a report.
+  claim before io.write_stdout(_) { awards.award_session returned _ }
+
   club = read<Club>(options.club)
   session = read<Session>(options.session)
   results = awards.award_session(club, session) catch e {
@@ -56,6 +67,8 @@ fn report_error(exit_code: u8, message: Str) -> u8 {
 }
 
 fn main() -> u8 {
+  claim if run called { (result == 0) == (run returned _) }
+
   options = cli.read<Options>("bridge_awards") catch e { return cli.report(e) }
   run(options) catch failure {
     return match failure {

@@ -1,5 +1,6 @@
 // These tests run the real main on a simulated machine.
 import server/scenarios { CommandResult, run_command, start_command, write_file }
+import ./draws { Draw }
 import ./samples { club_json }
 
 const session_json: [u8] = embed "../example/session.json"
@@ -25,6 +26,17 @@ test "the example prints its report" with scenarios {
   with_tool(() => {
     expect run_command("club.json session.json")
       == CommandResult { stdout: expected_report.utf8_lossy() }
+  })
+}
+
+test "the command prints the library's report for any club and session" (draw: Draw)
+    with scenarios {
+  (club, session) = draw.inputs()
+  expected = report.text(awards.award_session(club, session))
+  with_tool(() => {
+    write_file("club.json", json.encode(club))
+    write_file("session.json", json.encode(session))
+    expect run_command("club.json session.json") == CommandResult { stdout: expected }
   })
 }
 
