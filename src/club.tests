@@ -41,6 +41,9 @@ test "names have to tell groups and grades apart" {
   expect complaint(`"B"`, `"A"`) == "groups: can't repeat a name"
   expect complaint(`"championship"`, `"club"`) == "grades: can't repeat a name"
   expect complaint(`"B"`, `" "`) == "groups[1].name: can't be blank"
+  expect complaint(`"club"`, `""`) == "grades[0].name: can't be blank"
+  expect complaint(`"C"`, `"A"`) == "groups: can't repeat a name"
+  expect complaint(`"B"`, each(`"a"`, `"A "`)) == "nothing"
 }
 
 test "rows have to be in order, and cover every group that's large enough" {
@@ -61,4 +64,31 @@ test "a lower place can't pay more, and no amount can be negative" {
 
 test "a cap has to be in whole hundredths" {
   expect complaint("1.50", "1.505") == "grades[0].cap: must have at most 2 digits after the point"
+}
+
+test "a count starts at 1, and a rate, a percentage or a limit at 0" {
+  expect complaint(`"minimum_pairs": 3`, `"minimum_pairs": 0`)
+    == "minimum_pairs: must be at least 1"
+  expect complaint(`"from_deals": 12`, `"from_deals": 0`)
+    == "deals[0].from_deals: must be at least 1"
+  expect complaint(`"from_pairs": 3`, `"from_pairs": 0`)
+    == "places[0].from_pairs: must be at least 1"
+  expect complaint("0.10", "-0.0001") == "grades[0].points_per_table: can't be negative"
+  expect complaint("60", "-0.01") == "deals[0].percent: can't be negative"
+  expect complaint("[100]", "[-0.01]") == "places[0].percents[0]: must be from 0 to 100"
+  expect complaint(`"under": 100`, `"under": -0.01`) == "groups[2].under: can't be negative"
+}
+
+// Returns what's wrong with the example's tables once one of its lists has been emptied.
+fn complaint_without(list: Str) -> Text {
+  source = club_json.utf8_lossy()
+  (_, some(rest)) = source.cut_text("\"{list}\": [") else panic("the example has that list")
+  complaint(rest.cut_text("\n  ]").0, "")
+}
+
+test "a club needs a group, a band of deals and a row of places" {
+  expect complaint_without("groups")
+    == "groups: must begin with the top group, which has no `under`"
+  expect complaint_without("deals") == "deals: can't be empty"
+  expect complaint_without("places") == "places: can't be empty"
 }

@@ -53,6 +53,13 @@ test "a mistake in a file is reported with its place, and nothing is awarded" wi
       `"deals": 24`,
       "session.json: must be JSON, but has a syntax error at line 4, column 3",
     )
+    expect_refusal("Ito & Jones", " ", "session.json: pairs[4].name: can't be blank")
+    expect_refusal(`"score": 62.50,`, "", "session.json: pairs[1].score: is needed")
+    expect_refusal(
+      `"score": 62.50,`,
+      `"score": 62.50, "score": 70,`,
+      "session.json: pairs[1].score: appears twice",
+    )
     expect_refusal(`"deals": 24`, `"deals": -1`, "session.json: deals: can't be negative")
     expect_refusal(
       "62.50",
