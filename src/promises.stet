@@ -60,8 +60,6 @@ pub proof fn the_source_is_the_highest_group_that_paid(
     == (award.points > 0 and award.is_first_paid_in(level))
 
   // A name stands for just one group.
-  spec names = club.groups.map(group => group.name)
-  prove every other in 0..names.size { other == level or names[other] != names[level] }
   prove every other, group in club.groups {
     other == level or group.name != club.groups[level].name
   }

@@ -75,8 +75,6 @@ proof fn places_add_up(purse: Purse, from: Int, to: Int) {
 pub proof fn unpaid_places_pool_nothing(purse: Purse, ahead: Size, sharing: Size) {
   require ahead >= purse.percents.size
   claim purse.pooled_percent(ahead, sharing) == 0
-
-  places_add_up(purse, ahead, ahead + sharing)
 }
 
 // However the ties fall, a higher place is never due less than a lower one.
@@ -84,10 +82,11 @@ pub proof fn higher_is_due_no_less(purse: Purse, high: Standing, low: Standing) 
   require high.sharing >= 1, low.sharing >= 1, high.ahead + high.sharing <= low.ahead
   claim purse.due(high.ahead, high.sharing) >= purse.due(low.ahead, low.sharing)
 
-  // Each higher place pays at least the first of the lower ones, and each lower one at most that.
   spec middle = purse.percent_at(low.ahead)
   spec high_places = range_list(high.ahead, high.ahead + high.sharing)
   spec low_places = range_list(low.ahead, low.ahead + low.sharing)
+
+  // Each higher place pays at least the first of the lower ones, and each lower one at most that.
   prove every index in high_places { middle <= purse.percent_at(index) <= 100_00 }
   prove every index in low_places { 0 <= purse.percent_at(index) <= middle }
   points.rounding_keeps_order(
