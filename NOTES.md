@@ -26,6 +26,9 @@
 4. A group below the minimum size gives no awards, and its pairs still compete in higher groups.
 5. An award is what the club's tables say, rounded just once, and is never above a cap.
 6. A pair never receives less than one that scored no better and is at least as experienced.
+7. The working that's listed for an award is the working that gave it.
+8. A session that can be read is refused only for an unknown grade, a repeated name, or a full award
+   that's too large to hold.
 
 ## Other rules
 

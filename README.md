@@ -70,21 +70,42 @@ pub fn print_awards(club_json: [u8], session_json: [u8]) {
 
 ## What's proved and what's tested
 
-These are proved of `award_session`, for every club and session. Most are stated in
-src/promises.stet.
+These are proved of `award_session`, for every club and session. They're stated on that function
+and in src/promises.stet.
 
 - Every pair is listed once, and is ranked in just the groups that it qualifies for. Its place in
   each is one more than the number of pairs there that scored better.
 - Its award in each group is what steps 1 to 3 above give, and is never above either cap.
-- It receives the largest of those awards.
-- Pairs that tie in a group receive identical awards there, in whole hundredths.
+- The working is right too: the grade, the deals and their percentage, each group's full award and
+  places, and each pair's percentage and its share before the caps.
+- It receives the largest of its awards. The source that's named is the highest group that paid that
+  much, and none is named for 0.00.
+- Pairs that tie in a group receive identical awards there, in whole hundredths. Rounding moves a
+  share by less than a hundredth, and only as the club chose (src/points.stet).
+- A group pays nothing to a pair whose place is past the last in its row.
 - A group below the minimum size gives nothing, and its pairs are still ranked in higher groups.
 - A pair never receives less than one that scored no better and belongs to the same group or a
-  higher one.
-- A session is refused only for an unknown grade, a repeated name, or a full award of more than
-  about nine billion points.
+  higher one, and less experience never puts a pair in a higher group.
+- A session is refused exactly when it has an unknown grade, a repeated name, or a group that gives
+  awards and whose full award is more than about 9.2 billion points. The reason given is true.
+- It always ends, and never panics, given enough memory.
 
-The rules for the club's tables are checked at run time, as the tables are read or built. Reading
-the files, the report's wording and order, and which group it names as an award's source are only
-tested. The tests also compare places and awards with a separate slow model on generated sessions,
-and run the built command on 100,000 pairs.
+Less is proved of the report and the command:
+
+- The report's sort keeps every pair, from the highest score down, with ties in the order given.
+  That the text follows this order is only tested.
+- The report holds no ASCII control character but line breaks. That a name can't add a line break,
+  or a Unicode control, is only tested.
+- When the command's `run` succeeds, it has printed exactly `report.text` of the library's answer
+  for the club and session that it read. Once `run` is called, the exit code is 0 just if it
+  succeeds.
+
+The rules for the club's tables and a session's fields are checked at run time, as they're read or
+built. `report.text` panics on hand-built results in which a group pays but the deals have no
+percentage, which `award_session` never returns.
+
+Reading the files, the report's words and figures, the error messages and the other exit codes are
+only tested. Besides fixed examples, the tests make up clubs of up to six groups and four grades,
+with fields of every size up to 120. On those they compare all of the library's answer with a slow
+model, and the whole report with another, and they put such clubs through the command as JSON. A
+script runs the built command on 100,000 pairs.
