@@ -108,6 +108,14 @@ test "the report names the club's rounding" {
     .contains("\n  Awards are rounded {words}, and capped at 1.50\n")
 }
 
+test "a large field is counted in the same way, whether it's odd or even" {
+  (size, tables): (Size, Str) = each((2000, "1000"), (2001, "1000.5"))
+  pairs = List.filled_by(size, index => pair("pair {index}", 50, 900))
+  report = text(awards.award_session(sample_club(), Session { grade: "club", deals: 24, pairs }))
+  expect report.lines()[3] == "Group A: {size} pairs"
+  expect report.lines()[4].starts_with("  Full award: 0.1 a table x {tables} tables x ")
+}
+
 // What follows is a model of the report, which shares no code with it, even to write a number.
 
 // Writes a number that has `digits` decimal places, without the zeros at its end.
