@@ -13,11 +13,14 @@ pub fn one_of_each_size() -> List<Draw> {
   List.filled_by(most_pairs + 1, pairs => Draw { seed: 0, pairs })
 }
 
-pub fn Draw.inputs(self) -> (Club, Session) {
+pub fn Draw.inputs(self) -> (Club, Session) { inputs_for(@seed, @pairs) }
+
+// This can also make a field that's too large to try in every generated test.
+pub fn inputs_for(seed: Int, pairs: Size) -> (Club, Session) {
   // Generated seeds are often small, so each number of pairs has clubs of its own.
-  var rng = random.new(i128(@seed) * (most_pairs + 1) + @pairs)
+  var rng = random.new(i128(seed) * (most_pairs + 1) + pairs)
   club = draw_club(edit rng)
-  session = draw_session(edit rng, club, @pairs)
+  session = draw_session(edit rng, club, pairs)
   (club, session)
 }
 

@@ -192,14 +192,19 @@ fn model_report(club: Club, session: Session, results: Results) -> Text {
   out
 }
 
-fn expect_the_models_report(draw: Draw) {
-  (club, session) = draw.inputs()
+fn expect_the_models_report(inputs: (Club, Session)) {
+  (club, session) = inputs
   results = awards.award_session(club, session)
   expect text(results) == model_report(club, session, results)
 }
 
-test "the whole report matches the model" (draw: Draw) { expect_the_models_report(draw) }
+test "the whole report matches the model" (draw: Draw) { expect_the_models_report(draw.inputs()) }
 
 test "the report on a field of each size matches the model" {
-  for draw in draws.one_of_each_size() { expect_the_models_report(draw) }
+  for draw in draws.one_of_each_size() { expect_the_models_report(draw.inputs()) }
+}
+
+// Here the counts of pairs and tables, the places and the ties reach four digits.
+test "the report on a field of thousands matches the model" {
+  expect_the_models_report(draws.inputs_for(seed: each(0..4), pairs: each(1000, 2000, 2001)))
 }
