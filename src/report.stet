@@ -32,7 +32,7 @@ fn by_score(given: [Award]) -> List<Award> {
 
 fn contest_lines(contest: Contest, results: Results) -> List<Text> {
   pairs = contest.field.scores.size
-  heading = "Group {contest.group}: {pairs.with_noun("pair", "pairs")}"
+  heading = "Group {contest.group}: {pairs} {if pairs == 1 { "pair" } else { "pairs" }}"
   match contest.payout {
     :too_few_pairs => [heading, "  No awards: the group is below the minimum size"]
     :too_few_deals => [heading, "  No awards: too few deals were played"]
@@ -42,12 +42,8 @@ fn contest_lines(contest: Contest, results: Results) -> List<Text> {
 
 fn purse_lines(purse: Purse, pairs: Size, results: Results) -> List<Text> {
   rate = shortest(results.grade.points_per_table.text())
-  tables = if pairs % 2 == 0 {
-    (pairs / 2).with_noun("table", "tables")
-  } else {
-    "{pairs / 2}.5 tables"
-  }
-
+  half = if pairs % 2 == 1 { ".5" } else { "" }
+  tables = "{pairs / 2}{half} {if pairs == 2 { "table" } else { "tables" }}"
   deals_percent = results.deals_percent else panic("a session that pays has a band of deals")
   scale = "{rate} a table x {tables} x {shortest(deals_percent.text())}% for the deals"
   places = purse.percents.map(percent => "{shortest(percent.text())}%")
