@@ -116,6 +116,13 @@ test "a large field is counted in the same way, whether it's odd or even" {
   expect report.lines()[4].starts_with("  Full award: 0.1 a table x {tables} tables x ")
 }
 
+test "a group's working doesn't depend on the percentage that's beside it in the results" {
+  pairs = [pair("x", 60, 900), pair("y", 50, 900), pair("z", 40, 900)]
+  results = awards.award_session(sample_club(), Session { grade: "club", deals: 18, pairs })
+  expect text(Results { ..results, deals_percent: none })
+    .contains("  Full award: 0.1 a table x 1.5 tables x 80% for the deals = 0.12\n")
+}
+
 // What follows is a model of the report, which shares no code with it, even to write a number.
 
 // Writes a number that has `digits` decimal places, without the zeros at its end.
