@@ -9,6 +9,8 @@ import ./points { Rounding }
 import ./purse { Purse }
 
 pub fn text(results: Results) -> Text {
+  claim never panics
+
   // No name can send an escape to the terminal.
   claim every byte in result.bytes { byte == '\n' or (byte >= ' ' and byte != 127) }
 
