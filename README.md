@@ -92,6 +92,7 @@ and in src/promises.stet.
 
 Less is proved of the report and the command:
 
+- `report.text` never panics, given enough memory, even on results that a caller has built.
 - The report's sort keeps every pair, from the highest score down, with ties in the order given.
   That the text follows this order is only tested.
 - The report holds no ASCII control character but line breaks. That a name can't add a line break,
@@ -101,8 +102,7 @@ Less is proved of the report and the command:
   succeeds.
 
 The rules for the club's tables and a session's fields are checked at run time, as they're read or
-built. `report.text` panics on hand-built results in which a group pays but the deals have no
-percentage, which `award_session` never returns.
+built.
 
 Reading the files, the report's words and figures, the error messages and the other exit codes are
 only tested. Besides fixed examples, the tests make up clubs of up to six groups and four grades,

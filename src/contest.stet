@@ -46,7 +46,13 @@ fn find_payout(club: Club, grade: Grade, group: Group, pairs: Size, deals: Int) 
   full_award = points.full_award(grade.points_per_table, pairs, band.percent)
     else fail TooLarge { group: group.name }
   cap = lower_cap(grade.cap, group.cap)
-  :pays(Purse { full_award, percents: row.percents, rounding: club.rounding, cap })
+  :pays(Purse {
+    deals_percent: band.percent,
+    full_award,
+    percents: row.percents,
+    rounding: club.rounding,
+    cap,
+  })
 }
 
 fn lower_cap(first: Points?, second: Points?) -> Points? {
@@ -106,6 +112,7 @@ spec fn Payout.follows_tables(
     :too_few_deals => pairs >= club.minimum_pairs and club.deal_band(deals) is none
     :pays(purse) => club.place_row(pairs) is some(row)
       and club.deal_band(deals) is some(band)
+      and purse.deals_percent == band.percent
       and purse.full_award.units == grade.points_per_table.units * (pairs * 5) * band.percent.units
       and purse.percents == row.percents
       and purse.rounding == club.rounding

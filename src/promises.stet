@@ -112,6 +112,7 @@ pub proof fn the_working_follows_the_tables(
   claim if placing.prize is some(prize) {
     results.contests[level].payout is :pays(paid)
       and results.deals_percent is some(for_deals)
+      and paid.deals_percent == for_deals
       and paid.full_award.units
         == results.grade.points_per_table.units * (pairs * 5) * for_deals.units
       and club.place_row(pairs)?.percents == paid.percents

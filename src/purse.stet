@@ -7,6 +7,7 @@ import ./points { ExactPoints, Percent, Points, Rounding }
 import ./ranking { Standing }
 
 pub data Purse {
+  deals_percent: Percent,  // What the full award was scaled by, for the deals played.
   full_award: ExactPoints,
   percents: PlacePercents,
   rounding: Rounding,

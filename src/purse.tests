@@ -1,5 +1,5 @@
 fn purse(cap: Points? = none) -> Purse {
-  Purse { full_award: 0.65, percents: [100, 70, 50], rounding: :nearest, cap }
+  Purse { deals_percent: 100, full_award: 0.65, percents: [100, 70, 50], rounding: :nearest, cap }
 }
 
 fn Purse.pays(self, place: Size, sharing: Size = 1) -> Points {

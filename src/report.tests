@@ -1,4 +1,4 @@
-import ./club { Club, Grade, Group, PlaceRow }
+import ./club { Club, Group, PlaceRow }
 import ./draws { Draw }
 import ./samples { pair, sample_club }
 import ./session { Session }
