@@ -28,3 +28,44 @@ STET
 
 stet run src/main.stet > report
 diff "$library/example/report.txt" report
+
+# A caller can also build the input without JSON, read all of the working, and tell refusals apart.
+cat > src/main.tests <<'STET'
+import club/bridge_awards { Contest, DealBand, Grade, Group, Pair, PlaceRow, Placing, Prize, Purse }
+import club/bridge_awards { Refusal, Results, TooLarge }
+
+fn award(grade: Str, names: [Str]) -> Results {
+  club = Club {
+    groups: [Group { name: "Open", cap: 0.30 }],
+    minimum_pairs: 2,
+    grades: [
+      Grade { name: "club", points_per_table: 0.5 },
+      Grade { name: "lavish", points_per_table: 90_000_000_000 },
+    ],
+    deals: [DealBand { from_deals: 18, percent: 80 }],
+    places: [PlaceRow { from_pairs: 2, percents: [100, 70] }],
+    rounding: :down,
+  }
+
+  pairs = names.map(name => Pair { name, score: 50, experience: [0, 12.5] })
+  bridge_awards.award_session(club, Session { grade, deals: 18, pairs })
+}
+
+test "the working can be read" {
+  results = award("club", ["x", "y"])
+  contest: Contest = results.contests[0]
+  purse = Purse { deals_percent: 80, full_award: 0.4, percents: [100, 70], rounding: :down, cap: 0.30 }
+  expect contest.field.scores == [50, 50] and contest.payout == :pays(purse)
+
+  prize = Prize { percent: 170, uncapped: 0.34, points: 0.30 }
+  expect results.awards[1].placings == [Placing { group: "Open", place: 1, sharing: 2, prize }]
+}
+
+test "each refusal can be told apart" {
+  expect award("gala", ["x", "y"]) fails Refusal.unknown_grade("gala")
+  expect award("club", ["x", "x"]) fails Refusal.repeated_pair("x")
+  expect award("lavish", ["x", "y"]) fails TooLarge { group: "Open" }
+}
+STET
+
+stet test src/main.tests
