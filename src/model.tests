@@ -1,5 +1,5 @@
 // Compares the library with a slow model, which was written from the spec and calls none of it.
-import ./awards { Award, Results }
+import ../bridge_awards { Award, Results }
 import ./club { Club, Grade, Group, Name }
 import ./contest { Payout, Placing }
 import ./draws { Draw }
@@ -98,7 +98,7 @@ fn model_awards(club: Club, session: Session) -> List<Award> {
 
 fn results_that_match_the_model(draw: Draw) -> Results {
   (club, session) = draw.inputs()
-  results = awards.award_session(club, session)
+  results = bridge_awards.award_session(club, session)
   expect results.grade == model_grade(club, session)
   expect results.deals == session.deals
   expect results.deals_percent == model_deals_percent(club, session)
@@ -137,6 +137,6 @@ test "a field of each size matches the model, and those draws reach the hard cas
 test "the order in which pairs are entered makes no difference" (draw: Draw) {
   (club, session) = draw.inputs()
   backward = Session { ..session, pairs: session.pairs.reversed() }
-  expect awards.award_session(club, backward).awards.reversed()
-    == awards.award_session(club, session).awards
+  expect bridge_awards.award_session(club, backward).awards.reversed()
+    == bridge_awards.award_session(club, session).awards
 }

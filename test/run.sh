@@ -2,6 +2,10 @@
 # Runs the built program, $PROGRAM, on a field far larger than any real one.
 set -eu
 
+scratch=$(mktemp -d)
+trap 'rm -rf "$scratch"' EXIT
+cd "$scratch"
+
 cat > club.json <<'JSON'
 {
   "groups": [{"name": "A"}, {"name": "B", "under": 500, "cap": 100}],

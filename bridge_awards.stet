@@ -4,11 +4,11 @@ part promises
 
 must only panic explicitly
 
-import ./club { Club, Grade, Name }
-import ./contest { Contest, Placing, TooLarge }
-import ./points { Percent, Points }
-import ./purse
-import ./session { Deals, Pair, Session }
+import ./src/club { Club, Grade, Name }
+import ./src/contest { Contest, Placing, TooLarge }
+import ./src/points { Percent, Points }
+import ./src/purse
+import ./src/session { Deals, Pair, Session }
 
 pub data Results {
   grade: Grade,

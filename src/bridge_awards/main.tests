@@ -1,10 +1,10 @@
 // These tests run the real main on a simulated machine.
 import server/scenarios { CommandResult, run_command, start_command, write_file }
-import ./draws { Draw }
-import ./samples { club_json }
+import ../draws { Draw }
+import ../samples { club_json }
 
-const session_json: [u8] = embed "../example/session.json"
-const expected_report: [u8] = embed "../example/report.txt"
+const session_json: [u8] = embed "../../example/session.json"
+const expected_report: [u8] = embed "../../example/report.txt"
 
 fn with_tool(scene: fn()) {
   scenarios.run(main, autostart: false, () => {
@@ -32,7 +32,7 @@ test "the example prints its report" with scenarios {
 test "the command prints the library's report for any club and session" (draw: Draw)
     with scenarios {
   (club, session) = draw.inputs()
-  expected = report.text(awards.award_session(club, session))
+  expected = report.text(bridge_awards.award_session(club, session))
   with_tool(() => {
     write_file("club.json", json.encode(club))
     write_file("session.json", json.encode(session))

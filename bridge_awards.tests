@@ -1,5 +1,5 @@
-import ./ranking { Score }
-import ./samples { pair, sample_club }
+import ./src/ranking { Score }
+import ./src/samples { pair, sample_club }
 
 fn club_night(take pairs: List<Pair>) -> Results {
   award_session(sample_club(), Session { grade: "club", deals: 24, pairs })

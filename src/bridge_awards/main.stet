@@ -8,11 +8,11 @@ import cli
 import io
 import json { Json }
 import system
-import ./awards { Refusal }
-import ./club { Club }
-import ./contest { TooLarge }
-import ./report
-import ./session { Session }
+import ../../bridge_awards { Refusal }
+import ../club { Club }
+import ../contest { TooLarge }
+import ../../report
+import ../session { Session }
 
 // Lists the ranking points that each pair won in a duplicate bridge session.
 data Options {
@@ -36,7 +36,7 @@ fn read<T: Json + Owned>(file: cli.File) -> T {
 
 fn run(options: Options) {
   claim if succeeds {
-    any awards.award_session(tables, played) returned results {
+    any bridge_awards.award_session(tables, played) returned results {
       read<Club>(_) returned tables
         and read<Session>(_) returned played
         and io.printed() == report.text(results).bytes
@@ -44,11 +44,11 @@ fn run(options: Options) {
   }
 
   // A mistake in either file never leads to part of a report.
-  claim before io.write_stdout(_) { awards.award_session returned _ }
+  claim before io.write_stdout(_) { bridge_awards.award_session returned _ }
 
   club = read<Club>(options.club)
   session = read<Session>(options.session)
-  results = awards.award_session(club, session) catch e {
+  results = bridge_awards.award_session(club, session) catch e {
     fail Failure.invalid(match e {
       Refusal(:unknown_grade(name)) => "the club has no grade named \"{name}\""
       Refusal(:repeated_pair(name)) => "the pair \"{name}\" is listed more than once"

@@ -1,7 +1,7 @@
 // The rules in NOTES.md, proved from `Results.is_for`, which `award_session` claims of its answer.
 // In each, `at` is a pair's index in the session, and `level` is a group's index in the club.
 
-part of awards
+part of bridge_awards
 
 pub proof fn pairs_are_ranked_in_their_groups(
   results: Results,

@@ -3,11 +3,11 @@
 must only panic explicitly
 
 import printf
-import ./awards { Award, Results }
-import ./club { Grade }
-import ./contest { Contest, Placing }
-import ./points { Rounding }
-import ./purse { Purse }
+import ./bridge_awards { Award, Results }
+import ./src/club { Grade }
+import ./src/contest { Contest, Placing }
+import ./src/points { Rounding }
+import ./src/purse { Purse }
 
 pub fn text(results: Results) -> Text {
   claim never panics

@@ -1,7 +1,7 @@
-import ./club { Club, Group, PlaceRow }
-import ./draws { Draw }
-import ./samples { pair, sample_club }
-import ./session { Session }
+import ./src/club { Club, Group, PlaceRow }
+import ./src/draws { Draw }
+import ./src/samples { pair, sample_club }
+import ./src/session { Session }
 
 fn report_for(club: Club, deals: Size = 18) -> Text {
   pairs = [
@@ -11,7 +11,7 @@ fn report_for(club: Club, deals: Size = 18) -> Text {
     pair("Level", 50, 10),
     pair("Last", -2, 200),
   ]
-  text(awards.award_session(club, Session { grade: "club", deals, pairs })) catch _ {
+  text(bridge_awards.award_session(club, Session { grade: "club", deals, pairs })) catch _ {
     panic("the session is valid")
   }
 }
@@ -79,7 +79,7 @@ test "the report describes a group with no cap and no paid places" {
 
 test "a name can't add a line to the report" {
   session = Session { grade: "club", deals: 24, pairs: [pair("Ann\nBob: 9.00", 50, 900)] }
-  expect text(awards.award_session(sample_club(), session))
+  expect text(bridge_awards.award_session(sample_club(), session))
     .contains("\nAnn\u{FFFD}Bob: 9.00 (group A")
 }
 
@@ -93,7 +93,11 @@ fn report_naming(name: Str) -> Text {
     places: [PlaceRow { from_pairs: 1, percents: [100] }],
   }
 
-  text(awards.award_session(club, Session { grade: name, deals: 24, pairs: [pair(name, 50, 0)] }))
+  text(bridge_awards.award_session(club, Session {
+    grade: name,
+    deals: 24,
+    pairs: [pair(name, 50, 0)],
+  }))
 }
 
 test "a control character in any kind of name is replaced" {
@@ -111,14 +115,15 @@ test "the report names the club's rounding" {
 test "a large field is counted in the same way, whether it's odd or even" {
   (size, tables): (Size, Str) = each((2000, "1000"), (2001, "1000.5"))
   pairs = List.filled_by(size, index => pair("pair {index}", 50, 900))
-  report = text(awards.award_session(sample_club(), Session { grade: "club", deals: 24, pairs }))
+  report =
+    text(bridge_awards.award_session(sample_club(), Session { grade: "club", deals: 24, pairs }))
   expect report.lines()[3] == "Group A: {size} pairs"
   expect report.lines()[4].starts_with("  Full award: 0.1 a table x {tables} tables x ")
 }
 
 test "a group's working doesn't depend on the percentage that's beside it in the results" {
   pairs = [pair("x", 60, 900), pair("y", 50, 900), pair("z", 40, 900)]
-  results = awards.award_session(sample_club(), Session { grade: "club", deals: 18, pairs })
+  results = bridge_awards.award_session(sample_club(), Session { grade: "club", deals: 18, pairs })
   expect text(Results { ..results, deals_percent: none })
     .contains("  Full award: 0.1 a table x 1.5 tables x 80% for the deals = 0.12\n")
 }
@@ -201,7 +206,7 @@ fn model_report(club: Club, session: Session, results: Results) -> Text {
 
 fn expect_the_models_report(inputs: (Club, Session)) {
   (club, session) = inputs
-  results = awards.award_session(club, session)
+  results = bridge_awards.award_session(club, session)
   expect text(results) == model_report(club, session, results)
 }
 
