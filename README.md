@@ -3,8 +3,8 @@
 A Stet library that turns a duplicate bridge session's results into ranking points, and a small
 command that lists each pair's award and how it was reached.
 
-    stet build
-    tmp/main example/club.json example/session.json
+    stet build src/bridge_awards/main.stet -o tmp/bridge_awards
+    tmp/bridge_awards example/club.json example/session.json
 
 That prints [example/report.txt](example/report.txt), which has an entry like this for each pair:
 
@@ -50,19 +50,18 @@ A number with more is refused, and so is an unknown field.
 
 ## The library
 
-`awards.award_session` does all the work, and uses no files. Its answer has every step as data, and
-`report.text` puts that in words. From a module in src/:
+`award_session` does all the work, and uses no files. Its answer has every step as data, and
+`report.text` puts that in words. To use them in your own project, run
+`stet add DIR club/bridge_awards` there, where DIR is this folder and `club` is any scope you like.
 
 ```stet
 import json
-import ./awards
-import ./club { Club }
-import ./session { Session }
+import club/bridge_awards { Club, Session }
 
 pub fn print_awards(club_json: [u8], session_json: [u8]) {
   club = json.decode_strict<Club>(club_json)
   session = json.decode_strict<Session>(session_json)
-  for award in awards.award_session(club, session).awards {
+  for award in bridge_awards.award_session(club, session).awards {
     Console.print("{award.pair.name}: {award.points}")
   }
 }
@@ -71,7 +70,7 @@ pub fn print_awards(club_json: [u8], session_json: [u8]) {
 ## What's proved and what's tested
 
 These are proved of `award_session`, for every club and session. They're stated on that function
-and in src/promises.stet.
+and in promises.stet.
 
 - Every pair is listed once, and is ranked in just the groups that it qualifies for. Its place in
   each is one more than the number of pairs there that scored better.
@@ -107,5 +106,6 @@ built.
 Reading the files, the report's words and figures, the error messages and the other exit codes are
 only tested. Besides fixed examples, the tests make up clubs of up to six groups and four grades,
 with fields of every size up to 120. On those they compare all of the library's answer with a slow
-model, and the whole report with another, and they put such clubs through the command as JSON. A
-script runs the built command on 100,000 pairs.
+model, and the whole report with another, and they put such clubs through the command as JSON. The
+report is also compared on fields of up to 2,001 pairs. One script runs the built command on 100,000
+pairs, and another adds the library to a new project and calls it from there.

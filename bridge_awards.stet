@@ -1,14 +1,51 @@
 // The library's entry point, which turns a session's results into ranking points.
 
+pub module
+
 part promises
 
 must only panic explicitly
 
-import ./src/club { Club, Grade, Name }
-import ./src/contest { Contest, Placing, TooLarge }
-import ./src/points { Percent, Points }
+import ./src/club
+import ./src/contest
+import ./src/points
 import ./src/purse
-import ./src/session { Deals, Pair, Session }
+import ./src/ranking
+import ./src/session
+
+// What a caller gives.
+pub type Club = club.Club
+pub type Name = club.Name
+pub type Count = club.Count
+pub type Group = club.Group
+pub type Groups = club.Groups
+pub type Grade = club.Grade
+pub type Grades = club.Grades
+pub type DealBand = club.DealBand
+pub type DealBands = club.DealBands
+pub type PlaceRow = club.PlaceRow
+pub type PlaceRows = club.PlaceRows
+pub type PlacePercent = club.PlacePercent
+pub type PlacePercents = club.PlacePercents
+pub type Session = session.Session
+pub type Pair = session.Pair
+pub type Deals = session.Deals
+pub type Score = ranking.Score
+pub type Points = points.Points
+pub type PointsPerTable = points.PointsPerTable
+pub type Percent = points.Percent
+pub type Rounding = points.Rounding
+
+// The working that comes back, and the failure of an award that's too large.
+pub type Contest = contest.Contest
+pub type Payout = contest.Payout
+pub type Placing = contest.Placing
+pub type TooLarge = contest.TooLarge
+pub type Purse = purse.Purse
+pub type Prize = purse.Prize
+pub type Field = ranking.Field
+pub type Standing = ranking.Standing
+pub type ExactPoints = points.ExactPoints
 
 pub data Results {
   grade: Grade,

@@ -1,5 +1,7 @@
 // Lists each pair's award and how it was reached, for people to read.
 
+pub module
+
 must only panic explicitly
 
 import printf

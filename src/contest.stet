@@ -23,7 +23,8 @@ pub data Placing {
 // The group's full award is more than an ExactPoints holds, which is about nine billion points.
 pub data TooLarge { group: Name }
 
-pub fn Contest.new(club: Club, grade: Grade, group: Group, session: Session) -> Contest {
+pub fn Contest.new(club: Club, grade: Grade, group: Group, session: Session) -> Contest
+    fails TooLarge {
   claim if succeeds { result.is_for(club, grade, group, session) }
   claim fails == is_too_large(club, grade, group, session)
   claim if fails TooLarge(refusal) { refusal.group == group.name }

@@ -4,15 +4,12 @@
 
 must only panic explicitly
 
+import bridge_awards { Club, Refusal, Session, TooLarge }
 import cli
 import io
 import json { Json }
 import system
-import ../../bridge_awards { Refusal }
-import ../club { Club }
-import ../contest { TooLarge }
-import ../../report
-import ../session { Session }
+import bridge_awards/report
 
 // Lists the ranking points that each pair won in a duplicate bridge session.
 data Options {
