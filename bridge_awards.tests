@@ -37,6 +37,14 @@ test "the pairs of a group that's too small still compete above it" {
   expect paid(results) == [0.14, 0, 0.20, 0]
 }
 
+test "a group's cap doesn't limit what its pairs win in a higher group" {
+  pairs = List.filled_by(12, i => pair("pair {i}", Score.units(-i), 0))
+  winner =
+    award_session(sample_club(), Session { grade: "championship", deals: 24, pairs }).awards[0]
+  expect winner.placings.map(placing => placing.points()) == [1.50, 1.50, 0.50]
+  expect winner.points == 1.50
+}
+
 test "the results give the deals that were played, and their band's percentage" {
   (deals, percent): (Deals, Percent?) = each((0, none), (11, none), (17, 60), (24, 100), (33, 100))
   results = award_session(sample_club(), Session { grade: "club", deals, pairs: [] })

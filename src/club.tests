@@ -66,6 +66,16 @@ test "a cap has to be in whole hundredths" {
   expect complaint("1.50", "1.505") == "grades[0].cap: must have at most 2 digits after the point"
 }
 
+test "a cap may be in quotes, and one that's null is no cap" {
+  (written, cap): (Str, Points?) = each((`"1.25"`, 1.25), ("null", none))
+  expect json.decode_strict<Club>(club_json.replace("1.50", written)).grades[0].cap == cap
+}
+
+test "a count can't be in quotes" {
+  expect complaint(`"minimum_pairs": 3`, `"minimum_pairs": "3"`)
+    == "minimum_pairs: must be a whole number"
+}
+
 test "a count starts at 1, and a rate, a percentage or a limit at 0" {
   expect complaint(`"minimum_pairs": 3`, `"minimum_pairs": 0`)
     == "minimum_pairs: must be at least 1"
