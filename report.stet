@@ -6,7 +6,6 @@ must only panic explicitly
 
 import printf
 import ./bridge_awards { Award, Results }
-import ./src/club { Grade }
 import ./src/contest { Contest, Placing }
 import ./src/points { Rounding }
 import ./src/purse { Purse }
@@ -18,7 +17,7 @@ pub fn text(results: Results) -> Text {
   claim every byte in result.bytes { byte == '\n' or (byte >= ' ' and byte != 127) }
 
   var lines: List<Text> = ["Grade: {results.grade.name}", "Deals: {results.deals}"]
-  for contest in results.contests { lines += [""] + contest_lines(contest, results.grade) }
+  for contest in results.contests { lines += [""] + contest_lines(contest) }
   for award in by_score(results.awards) { lines += [""] + award_lines(award) }
 
   // A line break or an escape in a name could otherwise forge a line of the report.
@@ -35,20 +34,21 @@ fn by_score(given: [Award]) -> List<Award> {
   ranked
 }
 
-fn contest_lines(contest: Contest, grade: Grade) -> List<Text> {
+fn contest_lines(contest: Contest) -> List<Text> {
   pairs = contest.field.scores.size
   heading = "Group {contest.group}: {pairs} {if pairs == 1 { "pair" } else { "pairs" }}"
   match contest.payout {
     :too_few_pairs => [heading, "  No awards: the group is below the minimum size"]
     :too_few_deals => [heading, "  No awards: too few deals were played"]
-    :pays(purse) => [heading] + purse_lines(purse, pairs, grade)
+    :pays(purse) => [heading] + purse_lines(purse)
   }
 }
 
-fn purse_lines(purse: Purse, pairs: Size, grade: Grade) -> List<Text> {
-  rate = shortest(grade.points_per_table.text())
-  half = if pairs % 2 == 1 { ".5" } else { "" }
-  tables = "{pairs / 2}{half} {if pairs == 2 { "table" } else { "tables" }}"
+fn purse_lines(purse: Purse) -> List<Text> {
+  rate = shortest(purse.points_per_table.text())
+  halves = purse.half_tables
+  half = if halves % 2 == 1 { ".5" } else { "" }
+  tables = "{halves / 2}{half} {if halves == 2 { "table" } else { "tables" }}"
   scale = "{rate} a table x {tables} x {shortest(purse.deals_percent.text())}% for the deals"
   places = purse.percents.map(percent => "{shortest(percent.text())}%")
   cap = if purse.cap is some(most) { ", and capped at {most}" } else { "" }

@@ -1,4 +1,4 @@
-import ./src/club { Club, Group, PlaceRow }
+import ./src/club { Club, Grade, Group, PlaceRow }
 import ./src/draws { Draw }
 import ./src/samples { pair, sample_club }
 import ./src/session { Session }

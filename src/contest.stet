@@ -48,6 +48,8 @@ fn find_payout(club: Club, grade: Grade, group: Group, pairs: Size, deals: Int) 
     else fail TooLarge { group: group.name }
   cap = lower_cap(grade.cap, group.cap)
   :pays(Purse {
+    points_per_table: grade.points_per_table,
+    half_tables: pairs,
     deals_percent: band.percent,
     full_award,
     percents: row.percents,
@@ -113,6 +115,8 @@ spec fn Payout.follows_tables(
     :too_few_deals => pairs >= club.minimum_pairs and club.deal_band(deals) is none
     :pays(purse) => club.place_row(pairs) is some(row)
       and club.deal_band(deals) is some(band)
+      and purse.points_per_table == grade.points_per_table
+      and purse.half_tables == pairs
       and purse.deals_percent == band.percent
       and purse.full_award.units == grade.points_per_table.units * (pairs * 5) * band.percent.units
       and purse.percents == row.percents

@@ -42,6 +42,8 @@ fn model_payout(club: Club, session: Session, group: Group) -> Payout {
   billionths = i128(1_000_000_000) * grade.points_per_table.units * pairs * deals_percent.units
     / (1_0000 * 2 * 100_00)
   :pays(Purse {
+    points_per_table: grade.points_per_table,
+    half_tables: pairs,
     deals_percent,
     full_award: ExactPoints.units(Int(billionths)),
     percents: club.places[club.places.count(row => pairs >= row.from_pairs) - 1].percents,

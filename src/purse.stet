@@ -3,10 +3,12 @@
 must only panic explicitly
 
 import ./club { PlacePercents }
-import ./points { ExactPoints, Percent, Points, Rounding }
+import ./points { ExactPoints, Percent, Points, PointsPerTable, Rounding }
 import ./ranking { Standing }
 
 pub data Purse {
+  points_per_table: PointsPerTable,
+  half_tables: Size,       // One for each pair that counts toward the full award.
   deals_percent: Percent,  // What the full award was scaled by, for the deals played.
   full_award: ExactPoints,
   percents: PlacePercents,

@@ -1,5 +1,13 @@
 fn purse(cap: Points? = none) -> Purse {
-  Purse { deals_percent: 100, full_award: 0.65, percents: [100, 70, 50], rounding: :nearest, cap }
+  Purse {
+    points_per_table: 0.10,
+    half_tables: 13,
+    deals_percent: 100,
+    full_award: 0.65,
+    percents: [100, 70, 50],
+    rounding: :nearest,
+    cap,
+  }
 }
 
 fn Purse.pays(self, place: Size, sharing: Size = 1) -> Points {

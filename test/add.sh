@@ -54,7 +54,16 @@ fn award(grade: Str, names: [Str]) -> Results {
 test "the working can be read" {
   results = award("club", ["x", "y"])
   contest: Contest = results.contests[0]
-  purse = Purse { deals_percent: 80, full_award: 0.4, percents: [100, 70], rounding: :down, cap: 0.30 }
+  purse = Purse {
+    points_per_table: 0.5,
+    half_tables: 2,
+    deals_percent: 80,
+    full_award: 0.4,
+    percents: [100, 70],
+    rounding: :down,
+    cap: 0.30,
+  }
+
   expect contest.field.scores == [50, 50] and contest.payout == :pays(purse)
 
   prize = Prize { percent: 170, uncapped: 0.34, points: 0.30 }
