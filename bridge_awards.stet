@@ -11,6 +11,7 @@ import ./src/contest
 import ./src/points
 import ./src/purse
 import ./src/ranking
+import ./src/scope
 import ./src/session
 
 // What a caller gives.
@@ -38,6 +39,7 @@ pub type Rounding = points.Rounding
 
 // The working that comes back, and the failure of an award that's too large.
 pub type Contest = contest.Contest
+pub type Scope = scope.Scope
 pub type Payout = contest.Payout
 pub type Placing = contest.Placing
 pub type TooLarge = contest.TooLarge
@@ -51,18 +53,20 @@ pub data Results {
   grade: Grade,
   deals: Deals,
   deals_percent: Percent?,  // This is none if the session was too short to give awards.
-  contests: List<Contest>,  // One for each of the club's groups, from the top down.
+  contests: List<Contest>,  // The field's groups from the top down, and then any overall.
   awards: List<Award>,      // One for each pair, in the order that they were given.
 }
 
 pub data Award {
   pair: Pair,
   points: Points,
-  won_in: Name?,  // The highest group that paid this much, or none if the pair has no points.
+  won_in: Name?,      // The highest group that paid this much, or none if the pair has no points.
+  won_scope: Scope?,  // Where that group paid it. This is overall only if the field paid less.
   placings: Placings,
 }
 
-// A pair's placing in each group, from the top down to its own.
+// A pair's placing in each group, from the top down to its own. A group's overall placing, if
+// there is one, follows that in the pair's field.
 pub type Placings = List<Placing> where it.size >= 1
 
 pub type Refusal = unknown_grade(Text) | repeated_pair(Name)
@@ -74,7 +78,9 @@ pub fn award_session(club: Club, session: Session) -> Results fails Refusal | To
   claim succeeds
     == (club.grade(session.grade) is some(grade)
       and repeated_name(session.pairs) is none
-      and every group in club.groups { not contest.is_too_large(club, grade, group, session) })
+      and every group in club.groups {
+        every scope: Scope { not contest.is_too_large(club, grade, group, scope, session) }
+      })
 
   // The reason that's given for a refusal is true.
   claim if fails Refusal(:unknown_grade(name)) {
@@ -87,17 +93,27 @@ pub fn award_session(club: Club, session: Session) -> Results fails Refusal | To
 
   claim if fails TooLarge(refusal) {
     club.grade(session.grade) is some(grade) and any group in club.groups {
-      group.name == refusal.group and contest.is_too_large(club, grade, group, session)
+      group.name == refusal.group
+        and contest.is_too_large(club, grade, group, refusal.scope, session)
     }
   }
 
   grade = club.grade(session.grade) else fail :unknown_grade(session.grade)
   if repeated_name(session.pairs) is some(name) { fail :repeated_pair(name) }
 
-  contests = club.groups.map(group => Contest(club, grade, group, session))
-  awards = session.pairs.map(pair => award_pair(pair, contests[..pair.own_group(club) + 1]))
+  in_field = hold_contests(club, grade, :field, session)
+  overall = hold_contests(club, grade, :overall, session)
+  awards =
+    session.pairs.map(pair => award_pair(pair, in_field[..pair.own_group(club) + 1], overall))
   deals_percent = club.deal_band(session.deals)?.percent
-  Results { grade, deals: session.deals, deals_percent, contests, awards }
+  Results { grade, deals: session.deals, deals_percent, contests: in_field + overall, awards }
+}
+
+// Returns each group's contest from the top down, or no contests if the grade doesn't rank the
+// scope.
+fn hold_contests(club: Club, grade: Grade, scope: Scope, session: Session) -> List<Contest> {
+  if scope.rate(grade) is none { return [] }
+  club.groups.map(group => Contest(club, grade, group, scope, session))
 }
 
 // A pair that's entered twice would be paid twice, and would push the others down a place.
@@ -118,15 +134,26 @@ fn repeated_name(pairs: [Pair]) -> Name? {
   none
 }
 
-fn award_pair(pair: Pair, contests: [Contest]) -> Award {
-  require contests.size >= 1
-  proved require every contest in contests { contest.field.scores.has(pair.score) }
-  claim result.is_for(pair, contests)
+// `in_field` goes down to the pair's own group. `overall` has every group, or none.
+fn award_pair(pair: Pair, in_field: [Contest], overall: [Contest]) -> Award {
+  require in_field.size >= 1
+  proved require every contest in in_field { contest.field.scores.has(pair.score) }
+  claim result.is_for(pair, in_field)
 
-  placings = contests.map(contest => contest.placing(pair.score))
+  var placings = List<Placing>()
+  for level, contest in in_field {
+    placings.push(contest.placing(pair.score))
+    if overall.get(level) is some(wider) { placings.push(wider.placing(pair.score)) }
+  }
+
+  // Of equal awards this finds the first, which is the one to name as the source.
   best = placings.max_by(placing => placing.points()) else never
   points = best.points()
-  Award { pair, points, won_in: if points > 0 { best.group } else { none }, placings }
+  if points == 0 {
+    return Award { pair, points, won_in: none, won_scope: none, placings }
+  }
+
+  Award { pair, points, won_in: best.group, won_scope: best.scope, placings }
 }
 
 // Whether these are the right results. promises.stet proves the spec's rules from this.

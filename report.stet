@@ -9,6 +9,7 @@ import ./bridge_awards { Award, Results }
 import ./src/contest { Contest, Placing }
 import ./src/points { Rounding }
 import ./src/purse { Purse }
+import ./src/scope { Scope }
 
 pub fn text(results: Results) -> Text {
   claim never panics
@@ -34,9 +35,18 @@ fn by_score(given: [Award]) -> List<Award> {
   ranked
 }
 
+// A group's name with its label, such as "A (overall)".
+pub fn title(group: Str, scope: Scope) -> Text {
+  match scope {
+    :field => group
+    :overall => "{group} (overall)"
+  }
+}
+
 fn contest_lines(contest: Contest) -> List<Text> {
   pairs = contest.field.scores.size
-  heading = "Group {contest.group}: {pairs} {if pairs == 1 { "pair" } else { "pairs" }}"
+  size = "{pairs} {if pairs == 1 { "pair" } else { "pairs" }}"
+  heading = "Group {title(contest.group, contest.scope)}: {size}"
   match contest.payout {
     :too_few_pairs => [heading, "  No awards: the group is below the minimum size"]
     :too_few_deals => [heading, "  No awards: too few deals were played"]
@@ -67,10 +77,18 @@ table describe(rounding: Rounding) -> Str {
 
 fn award_lines(award: Award) -> List<Text> {
   own_group = award.placings[award.placings.size - 1].group
-  source = if award.won_in is some(group) { " from group {group}" } else { "" }
+  source = if award.won_in is some(group) and award.won_scope is some(scope) {
+    " from group {title(group, scope)}"
+  } else {
+    ""
+  }
+
   heading = "{award.pair.name} (group {own_group}, score {shortest(award.pair.score.text())})"
-  ["{heading}: {award.points}{source}"]
-    + award.placings.map(placing => "  {placing.group}: {places(placing)}, {working(placing)}")
+  ["{heading}: {award.points}{source}"] + award.placings.map(placing_line)
+}
+
+fn placing_line(placing: Placing) -> Text {
+  "  {title(placing.group, placing.scope)}: {places(placing)}, {working(placing)}"
 }
 
 fn places(placing: Placing) -> Text {

@@ -1,6 +1,6 @@
 import ./src/club { Club, Grade, Group, PlaceRow }
 import ./src/draws { Draw }
-import ./src/samples { pair, sample_club }
+import ./src/samples { club_with_overall, pair, sample_club, the_seven }
 import ./src/session { Session }
 
 fn report_for(club: Club, deals: Size = 18) -> Text {
@@ -128,6 +128,29 @@ test "a group's working doesn't depend on the percentage that's beside it in the
     .contains("  Full award: 0.1 a table x 1.5 tables x 80% for the deals = 0.12\n")
 }
 
+test "a single field is also ranked overall, where the cap still applies" {
+  report = text(bridge_awards.award_session(club_with_overall(0.50), the_seven()))
+  expect entries(report) == [
+    "Chen & Diaz (group B, score 62.5): 1.50 from group A (overall)",
+    "Adams & Baker (group A, score 58.33): 1.05 from group A (overall)",
+    "Gupta & Haas (group A, score 58.33): 1.05 from group A (overall)",
+    "Ito & Jones (group C, score 52.08): 0.70 from group B (overall)",
+    "Khan & López (group B, score 45.83): 0.00",
+    "Evans & Fofana (group A, score 41.67): 0.00",
+    "Meyer & Novak (group C, score 31.26): 0.00",
+  ]
+  expect report.split_text("\n\n").has("""
+    Chen & Diaz (group B, score 62.5): 1.50 from group A (overall)
+      A: place 1, 100% of the full award comes to 0.35
+      A (overall): place 1, 100% of the full award comes to 1.75, capped at 1.50
+      B: place 1, 100% of the full award comes to 0.20
+      B (overall): place 1, 100% of the full award comes to 1.00
+    """)
+}
+
+// The first line of each pair's entry.
+fn entries(report: Str) -> List<Str> { report.lines().filter(line => line.contains(", score ")) }
+
 // What follows is a model of the report, which shares no code with it, even to write a number.
 
 // Writes a number that has `digits` decimal places, without the zeros at its end.
@@ -142,9 +165,18 @@ fn figure(units: Int, digits: Size) -> Text {
 
 fn hundredths(units: Int) -> Text { "{units / 100}.{(units % 100).zero_pad(2)}" }
 
-fn model_purse(purse: Purse, pairs: Int, club: Club, results: Results) -> Text {
+fn model_label(scope: Scope) -> Text {
+  if scope is :overall { " (overall)" } else { "" }
+}
+
+fn model_purse(purse: Purse, scope: Scope, pairs: Int, club: Club, results: Results) -> Text {
   for_deals = results.deals_percent else panic("the group pays")
-  var out = "  Full award: {figure(results.grade.points_per_table.units, 4)} a table"
+  var rate = results.grade.points_per_table
+  if scope is :overall {
+    rate = results.grade.overall_points_per_table else panic("it has a rate")
+  }
+
+  var out = "  Full award: {figure(rate.units, 4)} a table"
   out += " x {figure(pairs * 5, 1)} table{if pairs == 2 { "" } else { "s" }}"
   out += " x {figure(for_deals.units, 2)}% for the deals = {figure(purse.full_award.units, 9)}\n"
 
@@ -164,7 +196,7 @@ fn model_purse(purse: Purse, pairs: Int, club: Club, results: Results) -> Text {
 fn model_placing(placing: Placing) -> Text {
   last = placing.place + placing.sharing - 1
   is_tied = last > placing.place
-  var out = "  {placing.group}: "
+  var out = "  {placing.group}{model_label(placing.scope)}: "
   out += if is_tied { "tied for places {placing.place}-{last}" } else { "place {last}" }
   prize = placing.prize else return out + ", but the group gives no awards\n"
   if prize.percent == 0 { return out + ", unpaid\n" }
@@ -178,13 +210,15 @@ fn model_placing(placing: Placing) -> Text {
 
 fn model_report(club: Club, session: Session, results: Results) -> Text {
   var out = "Grade: {session.grade}\nDeals: {session.deals}\n"
-  for level, group in club.groups {
-    pairs = results.awards.count(award => award.placings.size > level)
-    out += "\nGroup {group.name}: {pairs} pair{if pairs == 1 { "" } else { "s" }}\n"
-    out += match results.contests[level].payout {
+  placings = results.awards.flat_map(award => award.placings)
+  for held in results.contests {
+    pairs = placings.count(placing => placing.group == held.group and placing.scope == held.scope)
+    out += "\nGroup {held.group}{model_label(held.scope)}: "
+    out += "{pairs} pair{if pairs == 1 { "" } else { "s" }}\n"
+    out += match held.payout {
       :too_few_pairs => "  No awards: the group is below the minimum size\n"
       :too_few_deals => "  No awards: too few deals were played\n"
-      :pays(purse) => model_purse(purse, pairs, club, results)
+      :pays(purse) => model_purse(purse, held.scope, pairs, club, results)
     }
   }
 
@@ -192,10 +226,11 @@ fn model_report(club: Club, session: Session, results: Results) -> Text {
     for award in results.awards {
       if award.pair.score.units != score { continue }
 
-      own_group = club.groups[award.placings.size - 1].name
+      own_group = club.groups[award.placings.count(own => own.scope is not :overall) - 1].name
       out += "\n{award.pair.name} (group {own_group}, score {figure(score, 4)}): "
       out += hundredths(award.points.units)
       if award.won_in is some(source) { out += " from group {source}" }
+      if award.won_scope is some(scope) { out += model_label(scope) }
       out += "\n"
       for placing in award.placings { out += model_placing(placing) }
     }

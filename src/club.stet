@@ -29,7 +29,12 @@ pub type Groups = List<Group>
     are_distinct(it.map(group => group.name)), "can't repeat a name"
 
 // A kind of event, such as an ordinary club night or a championship.
-pub data Grade { name: Name, points_per_table: PointsPerTable, cap: Points? = none }
+pub data Grade {
+  name: Name,
+  points_per_table: PointsPerTable,
+  overall_points_per_table: PointsPerTable? = none,  // Without this, nobody is ranked overall.
+  cap: Points? = none,
+}
 
 pub type Grades = List<Grade> where are_distinct(it.map(grade => grade.name)), "can't repeat a name"
 

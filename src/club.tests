@@ -71,6 +71,14 @@ test "a cap may be in quotes, and one that's null is no cap" {
   expect json.decode_strict<Club>(club_json.replace("1.50", written)).grades[0].cap == cap
 }
 
+test "an overall rate is written like any other rate" {
+  field = "grades[0].overall_points_per_table"
+  expect complaint("0.10", `0.10, "overall_points_per_table": "0.1234"`) == "nothing"
+  expect complaint("0.10", `0.10, "overall_points_per_table": -1`) == "{field}: can't be negative"
+  expect complaint("0.10", `0.10, "overall_points_per_table": 0.12345`)
+    == "{field}: must have at most 4 digits after the point"
+}
+
 test "a count can't be in quotes" {
   expect complaint(`"minimum_pairs": 3`, `"minimum_pairs": "3"`)
     == "minimum_pairs: must be a whole number"

@@ -1,54 +1,79 @@
-// The competition in one experience group: who is in it, what it pays, and where a score places.
+// One group's competition, in a field or overall: who is in it, what it pays, and where a score
+// places.
 
 must only panic explicitly
 
 import ./club { Club, Grade, Group, Name }
-import ./points { Points }
+import ./points { Points, PointsPerTable }
 import ./purse { Prize, Purse }
 import ./ranking { Field, Score }
+import ./scope { Scope }
 import ./session { Session }
 
-pub data Contest { group: Name, field: Field, payout: Payout }
+pub data Contest { group: Name, scope: Scope, field: Field, payout: Payout }
 
 pub type Payout = pays(Purse) | too_few_pairs | too_few_deals
 
-// How a pair did in one group.
+// How a pair did in one contest.
 pub data Placing {
   group: Name,
+  scope: Scope,
   place: Size,    // One more than the number of pairs that scored better.
   sharing: Size,  // How many pairs have this score, including this one.
   prize: Prize?,  // This is none if the group gives no awards.
 }
 
 // The group's full award is more than an ExactPoints holds, which is about nine billion points.
-pub data TooLarge { group: Name }
+pub data TooLarge { group: Name, scope: Scope }
 
-pub fn Contest.new(club: Club, grade: Grade, group: Group, session: Session) -> Contest
-    fails TooLarge {
-  claim if succeeds { result.is_for(club, grade, group, session) }
-  claim fails == is_too_large(club, grade, group, session)
-  claim if fails TooLarge(refusal) { refusal.group == group.name }
+pub fn Contest.new(
+  club: Club,
+  grade: Grade,
+  group: Group,
+  scope: Scope,
+  session: Session,
+) -> Contest fails TooLarge {
+  require scope.rate(grade) is not none
+  claim if succeeds {
+    result.scope == scope and result.is_for(club, grade, group, session)
+  }
+
+  claim fails == is_too_large(club, grade, group, scope, session)
+  claim if fails TooLarge(refusal) { refusal.group == group.name and refusal.scope == scope }
 
   scores = session.pairs.filter(pair => pair.competes_in(group)).map(pair => pair.score)
   prove scores.size == session.pairs.count(pair => pair.competes_in(group))
-  payout = find_payout(club, grade, group, scores.size, session.deals)
-  Contest { group: group.name, field: Field(scores), payout }
+  payout = find_payout(club, grade, group, scope, scores.size, session.deals)
+  Contest { group: group.name, scope, field: Field(scores), payout }
 }
 
-fn find_payout(club: Club, grade: Grade, group: Group, pairs: Size, deals: Int) -> Payout {
-  claim if succeeds { result.follows_tables(club, grade, group, pairs, deals) }
+fn find_payout(
+  club: Club,
+  grade: Grade,
+  group: Group,
+  scope: Scope,
+  pairs: Size,
+  deals: Int,
+) -> Payout {
+  require scope.rate(grade) is not none
+  claim if succeeds {
+    result.follows_tables(club, grade, group, scope, pairs, deals)
+  }
+
   claim fails
     == (pairs >= club.minimum_pairs
       and club.deal_band(deals) is some(band)
-      and grade.points_per_table.units * (pairs * 5) * band.percent.units > Int.max_value())
+      and scope.rate(grade) is some(rate)
+      and rate.units * (pairs * 5) * band.percent.units > Int.max_value())
 
   row = club.place_row(pairs) else return :too_few_pairs
   band = club.deal_band(deals) else return :too_few_deals
-  full_award = points.full_award(grade.points_per_table, pairs, band.percent)
-    else fail TooLarge { group: group.name }
+  rate = scope.rate(grade) else never
+  full_award = points.full_award(rate, pairs, band.percent)
+    else fail TooLarge { group: group.name, scope }
   cap = lower_cap(grade.cap, group.cap)
   :pays(Purse {
-    points_per_table: grade.points_per_table,
+    points_per_table: rate,
     half_tables: pairs,
     deals_percent: band.percent,
     full_award,
@@ -80,17 +105,30 @@ pub fn Contest.placing(self, score: Score) -> Placing {
 
   standing = @field.standing(score)
   prize = if @payout is :pays(purse) { purse.prize(standing) } else { none }
-  Placing { group: @group, place: standing.ahead + 1, sharing: standing.sharing, prize }
+  Placing {
+    group: @group,
+    scope: @scope,
+    place: standing.ahead + 1,
+    sharing: standing.sharing,
+    prize,
+  }
 }
 
 pub fn Placing.points(self) -> Points { @prize?.points else 0 }
 
 // Whether the group gives awards, and its full award is above 9,223,372,036.854775807 points.
-pub spec fn is_too_large(club: Club, grade: Grade, group: Group, session: Session) -> Bool {
+pub spec fn is_too_large(
+  club: Club,
+  grade: Grade,
+  group: Group,
+  scope: Scope,
+  session: Session,
+) -> Bool {
   pairs = session.pairs.count(pair => pair.competes_in(group))
   pairs >= club.minimum_pairs
     and club.deal_band(session.deals) is some(band)
-    and grade.points_per_table.units * (pairs * 5) * band.percent.units > 9_223_372_036_854_775_807
+    and scope.rate(grade) is some(rate)
+    and rate.units * (pairs * 5) * band.percent.units > 9_223_372_036_854_775_807
 }
 
 // Whether this holds just the scores of the pairs that compete in the group, and pays by the
@@ -99,7 +137,7 @@ pub spec fn Contest.is_for(self, club: Club, grade: Grade, group: Group, session
   entrants = session.pairs.filter(pair => pair.competes_in(group))
   @group == group.name
     and is_permutation(@field.scores, entrants.map(pair => pair.score))
-    and @payout.follows_tables(club, grade, group, @field.scores.size, session.deals)
+    and @payout.follows_tables(club, grade, group, @scope, @field.scores.size, session.deals)
 }
 
 spec fn Payout.follows_tables(
@@ -107,6 +145,7 @@ spec fn Payout.follows_tables(
   club: Club,
   grade: Grade,
   group: Group,
+  scope: Scope,
   pairs: Size,
   deals: Int,
 ) -> Bool {
@@ -115,10 +154,10 @@ spec fn Payout.follows_tables(
     :too_few_deals => pairs >= club.minimum_pairs and club.deal_band(deals) is none
     :pays(purse) => club.place_row(pairs) is some(row)
       and club.deal_band(deals) is some(band)
-      and purse.points_per_table == grade.points_per_table
+      and scope.rate(grade) == purse.points_per_table
       and purse.half_tables == pairs
       and purse.deals_percent == band.percent
-      and purse.full_award.units == grade.points_per_table.units * (pairs * 5) * band.percent.units
+      and purse.full_award.units == purse.points_per_table.units * (pairs * 5) * band.percent.units
       and purse.percents == row.percents
       and purse.rounding == club.rounding
       and purse.cap == lower_cap(grade.cap, group.cap)

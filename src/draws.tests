@@ -31,10 +31,11 @@ fn draw_club(edit rng: Rng) -> Club {
     groups.push(Group { name: "U{limit}", under: Points.units(limit), cap: draw_cap(edit rng) })
   }
 
-  grades = List.filled_by(rng.between(1, 4), index => {
-    points_per_table =
-      PointsPerTable.units(amount(edit rng, one_of(edit rng, [100, 1_0000, 5000_0000])))
-    Grade { name: "grade {index}", points_per_table, cap: draw_cap(edit rng) }
+  grades = List.filled_by(rng.between(1, 4), index => Grade {
+    name: "grade {index}",
+    points_per_table: draw_rate(edit rng),
+    overall_points_per_table: if rng.chance(0.5) { draw_rate(edit rng) } else { none },
+    cap: draw_cap(edit rng),
   })
 
   deals = rising(edit rng, rng.between(1, 12), 4, 15)
@@ -43,6 +44,10 @@ fn draw_club(edit rng: Rng) -> Club {
   places = rising(edit rng, rng.between(1, minimum_pairs), 6, one_of(edit rng, [6, 40]))
     .map(from_pairs => PlaceRow { from_pairs, percents: draw_percents(edit rng) })
   Club { groups, minimum_pairs, grades, deals, places, rounding: one_of(edit rng, Rounding.all) }
+}
+
+fn draw_rate(edit rng: Rng) -> PointsPerTable {
+  PointsPerTable.units(amount(edit rng, one_of(edit rng, [100, 1_0000, 5000_0000])))
 }
 
 fn draw_percents(edit rng: Rng) -> List<PlacePercent> {

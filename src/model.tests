@@ -6,6 +6,7 @@ import ./draws { Draw }
 import ./points { ExactPoints, Percent, Points }
 import ./purse { Prize, Purse }
 import ./ranking { Score }
+import ./scope { Scope }
 import ./session { Pair, Session }
 
 fn is_in(pair: Pair, group: Group) -> Bool {
@@ -21,6 +22,12 @@ fn model_deals_percent(club: Club, session: Session) -> Percent? {
   if reached == 0 { none } else { club.deals[reached - 1].percent }
 }
 
+fn model_scopes(club: Club, session: Session) -> List<Scope> {
+  var scopes: List<Scope> = [:field]
+  if model_grade(club, session).overall_points_per_table is not none { scopes.push(:overall) }
+  scopes
+}
+
 // A group's scores, from the highest down.
 fn model_field(session: Session, group: Group) -> List<Score> {
   var scores = List<Score>()
@@ -33,16 +40,21 @@ fn model_field(session: Session, group: Group) -> List<Score> {
   scores
 }
 
-fn model_payout(club: Club, session: Session, group: Group) -> Payout {
+fn model_payout(club: Club, session: Session, group: Group, scope: Scope) -> Payout {
   pairs = session.pairs.count(pair => is_in(pair, group))
   if pairs < club.minimum_pairs { return :too_few_pairs }
   deals_percent = model_deals_percent(club, session) else return :too_few_deals
 
   grade = model_grade(club, session)
-  billionths = i128(1_000_000_000) * grade.points_per_table.units * pairs * deals_percent.units
-    / (1_0000 * 2 * 100_00)
+  var rate = grade.points_per_table
+  if scope is :overall {
+    rate = grade.overall_points_per_table else panic("it's ranked overall")
+  }
+
+  billionths =
+    i128(1_000_000_000) * rate.units * pairs * deals_percent.units / (1_0000 * 2 * 100_00)
   :pays(Purse {
-    points_per_table: grade.points_per_table,
+    points_per_table: rate,
     half_tables: pairs,
     deals_percent,
     full_award: ExactPoints.units(Int(billionths)),
@@ -72,29 +84,42 @@ fn model_prize(purse: Purse, places: [Int]) -> Prize {
   Prize { percent: Percent.units(pooled), uncapped, points: paid }
 }
 
-// Holds the groups' contests from the top down, and each pair keeps the best award so far.
-fn model_awards(club: Club, session: Session) -> List<Award> {
-  fields = club.groups.map(group => model_field(session, group))
-  payouts = club.groups.map(group => model_payout(club, session, group))
+data Ranking { group: Group, scope: Scope, scores: List<Score>, payout: Payout }
+
+fn model_rankings(club: Club, session: Session) -> List<Ranking> {
+  model_scopes(club, session).flat_map(scope => club.groups.map(group => Ranking {
+    group,
+    scope,
+    scores: model_field(session, group),
+    payout: model_payout(club, session, group, scope),
+  }))
+}
+
+// Goes through the rankings from the top group down, and each pair keeps the best award so far.
+fn model_awards(club: Club, session: Session, rankings: [Ranking]) -> List<Award> {
+  by_group = club.groups.flat_map(group => rankings.filter(held => held.group == group))
   session.pairs.map(pair => {
-    var placings = List<Placing>(), best: Points = 0, won_in: Name? = none
-    for level, group in club.groups {
+    var placings = List<Placing>(), best: Points = 0, won_in: Name? = none, won_scope: Scope? = none
+    for held in by_group {
+      Ranking { group, scope, scores, payout } = held
       if not is_in(pair, group) { continue }
 
       var places = List<Int>()
-      for index, score in fields[level] {
+      for index, score in scores {
         if score == pair.score { places.push(index + 1) }
       }
 
-      prize = if payouts[level] is :pays(purse) { model_prize(purse, places) } else { none }
-      placings.push(Placing { group: group.name, place: places[0], sharing: places.size, prize })
+      prize = if payout is :pays(purse) { model_prize(purse, places) } else { none }
+      sharing = places.size
+      placings.push(Placing { group: group.name, scope, place: places[0], sharing, prize })
       if prize is some(won) and won.points > best {
         best = won.points
         won_in = group.name
+        won_scope = scope
       }
     }
 
-    Award { pair, points: best, won_in, placings }
+    Award { pair, points: best, won_in, won_scope, placings }
   })
 }
 
@@ -104,11 +129,11 @@ fn results_that_match_the_model(draw: Draw) -> Results {
   expect results.grade == model_grade(club, session)
   expect results.deals == session.deals
   expect results.deals_percent == model_deals_percent(club, session)
-  expect results.contests.map(held => (held.group, held.field.scores.reversed(), held.payout))
-    == club.groups.map(
-      group => (group.name, model_field(session, group), model_payout(club, session, group))
-    )
-  expect results.awards == model_awards(club, session)
+
+  rankings = model_rankings(club, session)
+  expect results.contests.map(held => (held.group, held.scope, held.field.scores, held.payout))
+    == rankings.map(held => (held.group.name, held.scope, held.scores.reversed(), held.payout))
+  expect results.awards == model_awards(club, session, rankings)
   results
 }
 
@@ -126,6 +151,7 @@ test "a field of each size matches the model, and those draws reach the hard cas
   expect all.any(results => results.contests.any(held => held.payout is :too_few_deals))
   expect given.any(award => award.points > 0 and award.placings.any(own => own.prize is none))
   expect given.any(award => award.won_in is some(group) and group != "Open")
+  expect given.any(award => award.won_scope is some(:overall))
   expect given.any(
     award => award.points > 0 and award.placings.count(own => own.points() == award.points) > 1
   )

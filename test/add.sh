@@ -67,13 +67,14 @@ test "the working can be read" {
   expect contest.field.scores == [50, 50] and contest.payout == :pays(purse)
 
   prize = Prize { percent: 170, uncapped: 0.34, points: 0.30 }
-  expect results.awards[1].placings == [Placing { group: "Open", place: 1, sharing: 2, prize }]
+  expect results.awards[1].placings
+    == [Placing { group: "Open", scope: :field, place: 1, sharing: 2, prize }]
 }
 
 test "each refusal can be told apart" {
   expect award("gala", ["x", "y"]) fails Refusal.unknown_grade("gala")
   expect award("club", ["x", "x"]) fails Refusal.repeated_pair("x")
-  expect award("lavish", ["x", "y"]) fails TooLarge { group: "Open" }
+  expect award("lavish", ["x", "y"]) fails TooLarge { group: "Open", scope: :field }
 }
 STET
 

@@ -1,9 +1,8 @@
 // These tests run the real main on a simulated machine.
 import server/scenarios { CommandResult, run_command, start_command, write_file }
 import ../draws { Draw }
-import ../samples { club_json }
+import ../samples { club_json, session_json }
 
-const session_json: [u8] = embed "../../example/session.json"
 const expected_report: [u8] = embed "../../example/report.txt"
 
 fn with_tool(scene: fn()) {
@@ -84,6 +83,11 @@ test "a session that can't be awarded is refused" with scenarios {
     expect_refusal(`"grade": "club"`, `"grade": "gala"`, `the club has no grade named "gala"`)
     expect_refusal("Ito & Jones", "Chen & Diaz", `the pair "Chen & Diaz" is listed more than once`)
     expect_refusal("0.10", "9000000000", "the full award in group A is too large to work out")
+    expect_refusal(
+      "0.10",
+      `0.10, "overall_points_per_table": 9000000000`,
+      "the full award in group A (overall) is too large to work out",
+    )
   })
 }
 
