@@ -8,6 +8,7 @@ must only panic explicitly
 
 import ./src/club
 import ./src/contest
+import ./src/fields
 import ./src/points
 import ./src/purse
 import ./src/ranking
@@ -40,6 +41,7 @@ pub type Rounding = points.Rounding
 // The working that comes back, and the failure of an award that's too large.
 pub type Contest = contest.Contest
 pub type Scope = scope.Scope
+pub type FieldId = session.FieldId
 pub type Payout = contest.Payout
 pub type Placing = contest.Placing
 pub type TooLarge = contest.TooLarge
@@ -53,7 +55,7 @@ pub data Results {
   grade: Grade,
   deals: Deals,
   deals_percent: Percent?,  // This is none if the session was too short to give awards.
-  contests: List<Contest>,  // The field's groups from the top down, and then any overall.
+  contests: List<Contest>,  // Each field's groups from the top down, and then any overall.
   awards: List<Award>,      // One for each pair, in the order that they were given.
 }
 
@@ -69,7 +71,10 @@ pub data Award {
 // there is one, follows that in the pair's field.
 pub type Placings = List<Placing> where it.size >= 1
 
-pub type Refusal = unknown_grade(Text) | repeated_pair(Name)
+pub type Refusal =
+  | unknown_grade(Text)
+  | repeated_pair(Name)
+  | missing_section(Name)  // This pair has no section, though others have.
 
 pub fn award_session(club: Club, session: Session) -> Results fails Refusal | TooLarge {
   claim never panics
@@ -100,13 +105,27 @@ pub fn award_session(club: Club, session: Session) -> Results fails Refusal | To
 
   grade = club.grade(session.grade) else fail :unknown_grade(session.grade)
   if repeated_name(session.pairs) is some(name) { fail :repeated_pair(name) }
+  if fields.missing_section(session.pairs) is some(name) { fail :missing_section(name) }
 
-  in_field = hold_contests(club, grade, :field, session)
+  by_field = contests_by_field(club, grade, session)
   overall = hold_contests(club, grade, :overall, session)
-  awards =
-    session.pairs.map(pair => award_pair(pair, in_field[..pair.own_group(club) + 1], overall))
+  awards = session.pairs.map(pair => {
+    award_pair(pair, by_field[pair.field()][..pair.own_group(club) + 1], overall)
+  })
+
+  contests = by_field.values().flat_map(in_field => in_field) + overall
   deals_percent = club.deal_band(session.deals)?.percent
-  Results { grade, deals: session.deals, deals_percent, contests: in_field + overall, awards }
+  Results { grade, deals: session.deals, deals_percent, contests, awards }
+}
+
+fn contests_by_field(club: Club, grade: Grade, session: Session) -> Map<FieldId, List<Contest>> {
+  // Each field looks only at its own section, since a session may have thousands.
+  sections = session.pairs.group_by(pair => pair.section)
+  Map.of(fields.in_order(session.pairs), field => {
+    pairs = sections.get(field.section) else []
+    section = Session { grade: session.grade, deals: session.deals, pairs }
+    (field, hold_contests(club, grade, :field(field), section))
+  })
 }
 
 // Returns each group's contest from the top down, or no contests if the grade doesn't rank the

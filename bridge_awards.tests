@@ -72,6 +72,23 @@ test "a session is refused for an unknown grade, a repeated pair or an enormous 
   pairs = [pair("x", 50, 0), pair("y", 50, 0), pair("z", 40, 0)]
   expect award_session(lavish, Session { grade: "club", deals: 24, pairs }) fails TooLarge {
     group: "A",
-    scope: :field,
+    scope: :field(FieldId { section: none }),
   }
+}
+
+fn in_section(section: Name, entry: Pair) -> Pair { Pair { ..entry, section } }
+
+test "each section is ranked apart, and another spelling makes another section" {
+  sections: List<Name> = ["Red", each("Blue", "red", "Red ")]
+  results = club_night(List.filled_by(7, i => {
+    in_section(sections[i % 2], pair("pair {i}", Score.units(-i), 900))
+  }))
+
+  expect paid(results) == [0.20, 0.15, 0.14, 0, 0, 0, 0]
+  expect results.awards[1].won_scope == :field(FieldId { section: sections[1] })
+}
+
+test "if one pair has a section, they all need one" {
+  pairs: List<Pair> = [in_section("Red", pair("x", 50, 0)), pair("y", 50, 0)]
+  expect club_night(each(pairs, pairs.reversed())) fails :missing_section("y")
 }

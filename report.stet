@@ -7,9 +7,11 @@ must only panic explicitly
 import printf
 import ./bridge_awards { Award, Results }
 import ./src/contest { Contest, Placing }
+import ./src/fields
 import ./src/points { Rounding }
 import ./src/purse { Purse }
 import ./src/scope { Scope }
+import ./src/session { FieldId }
 
 pub fn text(results: Results) -> Text {
   claim never panics
@@ -19,10 +21,16 @@ pub fn text(results: Results) -> Text {
 
   var lines: List<Text> = ["Grade: {results.grade.name}", "Deals: {results.deals}"]
   for contest in results.contests { lines += [""] + contest_lines(contest) }
-  for award in by_score(results.awards) { lines += [""] + award_lines(award) }
+  for award in in_order(results.awards) { lines += [""] + award_lines(award) }
 
   // A line break or an escape in a name could otherwise forge a line of the report.
   lines.map(line => printf.replace_control_chars(line) + "\n").join("")
+}
+
+fn in_order(given: [Award]) -> List<Award> {
+  by_field = given.group_by(award => award.pair.field())
+  fields.in_order(given.map(award => award.pair))
+    .flat_map(field => by_score(by_field.get(field) else []))
 }
 
 fn by_score(given: [Award]) -> List<Award> {
@@ -38,7 +46,8 @@ fn by_score(given: [Award]) -> List<Award> {
 // A group's name with its label, such as "A (overall)".
 pub fn title(group: Str, scope: Scope) -> Text {
   match scope {
-    :field => group
+    :field(FieldId { section: none }) => group
+    :field(FieldId { section: some(name) }) => "{group} (section {name})"
     :overall => "{group} (overall)"
   }
 }

@@ -1,7 +1,7 @@
 import ./src/club { Club, Grade, Group, PlaceRow }
 import ./src/draws { Draw }
 import ./src/samples { club_with_overall, pair, sample_club, the_seven }
-import ./src/session { Session }
+import ./src/session { Pair, Session }
 
 fn report_for(club: Club, deals: Size = 18) -> Text {
   pairs = [
@@ -83,7 +83,7 @@ test "a name can't add a line to the report" {
     .contains("\nAnn\u{FFFD}Bob: 9.00 (group A")
 }
 
-// Returns a report in which the only grade, group and pair all have this name.
+// Returns a report in which the only grade, group, section and pair all have this name.
 fn report_naming(name: Str) -> Text {
   club = Club {
     ..sample_club(),
@@ -96,7 +96,7 @@ fn report_naming(name: Str) -> Text {
   text(bridge_awards.award_session(club, Session {
     grade: name,
     deals: 24,
-    pairs: [pair(name, 50, 0)],
+    pairs: [Pair { ..pair(name, 50, 0), section: name }],
   }))
 }
 
@@ -166,7 +166,8 @@ fn figure(units: Int, digits: Size) -> Text {
 fn hundredths(units: Int) -> Text { "{units / 100}.{(units % 100).zero_pad(2)}" }
 
 fn model_label(scope: Scope) -> Text {
-  if scope is :overall { " (overall)" } else { "" }
+  :field(field) = scope else return " (overall)"
+  if field.section is some(name) { " (section {name})" } else { "" }
 }
 
 fn model_purse(purse: Purse, scope: Scope, pairs: Int, club: Club, results: Results) -> Text {
@@ -208,6 +209,17 @@ fn model_placing(placing: Placing) -> Text {
   out + "\n"
 }
 
+fn model_entry(club: Club, award: Award) -> Text {
+  own_group = club.groups[award.placings.count(own => own.scope is not :overall) - 1].name
+  var out = "\n{award.pair.name} (group {own_group}, score {figure(award.pair.score.units, 4)}): "
+  out += hundredths(award.points.units)
+  if award.won_in is some(source) { out += " from group {source}" }
+  if award.won_scope is some(scope) { out += model_label(scope) }
+  out += "\n"
+  for placing in award.placings { out += model_placing(placing) }
+  out
+}
+
 fn model_report(club: Club, session: Session, results: Results) -> Text {
   var out = "Grade: {session.grade}\nDeals: {session.deals}\n"
   placings = results.awards.flat_map(award => award.placings)
@@ -222,17 +234,14 @@ fn model_report(club: Club, session: Session, results: Results) -> Text {
     }
   }
 
-  for score in Set.of(session.pairs.map(entry => entry.score.units)).keys().sorted().reversed() {
-    for award in results.awards {
-      if award.pair.score.units != score { continue }
+  for held in results.contests {
+    if held.group != club.groups[0].name { continue }
 
-      own_group = club.groups[award.placings.count(own => own.scope is not :overall) - 1].name
-      out += "\n{award.pair.name} (group {own_group}, score {figure(score, 4)}): "
-      out += hundredths(award.points.units)
-      if award.won_in is some(source) { out += " from group {source}" }
-      if award.won_scope is some(scope) { out += model_label(scope) }
-      out += "\n"
-      for placing in award.placings { out += model_placing(placing) }
+    in_field = results.awards.filter(award => award.placings[0].scope == held.scope)
+    for score in Set.of(in_field.map(award => award.pair.score.units)).keys().sorted().reversed() {
+      for award in in_field {
+        if award.pair.score.units == score { out += model_entry(club, award) }
+      }
     }
   }
 

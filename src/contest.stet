@@ -41,8 +41,9 @@ pub fn Contest.new(
   claim fails == is_too_large(club, grade, group, scope, session)
   claim if fails TooLarge(refusal) { refusal.group == group.name and refusal.scope == scope }
 
-  scores = session.pairs.filter(pair => pair.competes_in(group)).map(pair => pair.score)
-  prove scores.size == session.pairs.count(pair => pair.competes_in(group))
+  entrants = session.pairs.filter(pair => scope.ranks(pair) and pair.competes_in(group))
+  scores = entrants.map(pair => pair.score)
+  prove scores.size == session.pairs.count(pair => scope.ranks(pair) and pair.competes_in(group))
   payout = find_payout(club, grade, group, scope, scores.size, session.deals)
   Contest { group: group.name, scope, field: Field(scores), payout }
 }

@@ -1,4 +1,7 @@
 import ./samples { pair, sample_club }
+import ./session { FieldId }
+
+const only_field: Scope = :field(FieldId {})
 
 // Two pairs each from groups A, B and C.
 fn six_pairs(deals: Size = 24) -> Session {
@@ -18,14 +21,14 @@ fn six_pairs(deals: Size = 24) -> Session {
 
 fn contest_in(group: Size, session: Session) -> Contest {
   tables = sample_club()
-  Contest(tables, tables.grades[0], tables.groups[group], :field, session)
+  Contest(tables, tables.grades[0], tables.groups[group], only_field, session)
 }
 
 test "a group is scaled by its own tables, and includes the pairs from below" {
   expect contest_in(0, six_pairs()).placing(60).points() == 0.30
   expect contest_in(1, six_pairs()).placing(55) == Placing {
     group: "B",
-    scope: :field,
+    scope: only_field,
     place: 1,
     sharing: 2,
     prize: Prize { percent: 170, uncapped: 0.17, points: 0.17 },
@@ -36,7 +39,7 @@ test "a group below the minimum size is ranked, but gives no awards" {
   novices = contest_in(2, six_pairs())
   expect novices.payout is :too_few_pairs
   expect novices.placing(55)
-    == Placing { group: "C", scope: :field, place: 1, sharing: 1, prize: none }
+    == Placing { group: "C", scope: only_field, place: 1, sharing: 1, prize: none }
 }
 
 test "a short session pays less, and one that's too short pays nothing" {
@@ -54,15 +57,19 @@ test "the lower of the grade's cap and the group's applies" {
   )
   grade = Grade { name: "club", points_per_table: 0.10, cap: grade_cap }
   group = Group { name: "A", cap: group_cap }
-  expect Contest(sample_club(), grade, group, :field, six_pairs()).placing(60).points() == expected
+  expect Contest(sample_club(), grade, group, only_field, six_pairs()).placing(60).points()
+    == expected
 }
 
 test "an award that's too large to work out is refused" {
   grade = Grade { name: "club", points_per_table: 9_000_000_000 }
-  expect Contest(sample_club(), grade, Group { name: "A" }, :field, six_pairs()) fails TooLarge {
-    group: "A",
-    scope: :field,
-  }
+  expect Contest(
+    sample_club(),
+    grade,
+    Group { name: "A" },
+    only_field,
+    six_pairs(),
+  ) fails TooLarge { group: "A", scope: only_field }
 }
 
 test "only a group that gives awards is refused, and only above the limit" {
@@ -72,19 +79,19 @@ test "only a group that gives awards is refused, and only above the limit" {
   tables = sample_club()
   [open, _, novices] = tables.groups else panic("the example has three groups")
 
-  expect Contest(tables, largest, open, :field, six_pairs()).placing(60).points()
+  expect Contest(tables, largest, open, only_field, six_pairs()).placing(60).points()
     == 9_223_372_036.85
-  expect Contest(tables, too_large, open, :field, six_pairs()) fails TooLarge {
+  expect Contest(tables, too_large, open, only_field, six_pairs()) fails TooLarge {
     group: "A",
-    scope: :field,
+    scope: only_field,
   }
 
-  expect Contest(tables, too_large, open, :field, six_pairs(deals: 11)).payout is :too_few_deals
+  expect Contest(tables, too_large, open, only_field, six_pairs(deals: 11)).payout is :too_few_deals
   expect Contest(
     tables,
     Grade { ..largest, points_per_table: 900_000_000_000 },
     novices,
-    :field,
+    only_field,
     six_pairs(),
   ).payout is :too_few_pairs
 }

@@ -65,10 +65,12 @@ fn draw_session(edit rng: Rng, club: Club, size: Size) -> Session {
   spread = one_of(edit rng, [0, 3, size, 1_000_000])
   score_step = one_of(edit rng, [1, 2500, 10_0000])
   limits = club.groups.map(group => group.under?.units else 3000_00)
+  sections = one_of(edit rng, [0, 0, 1, 2, 3, 12])
   pairs = List.filled_by(size, index => Pair {
     name: "pair {rng.below(100)}.{index}",
     score: Score.units(rng.between(-spread, spread) * score_step),
     experience: [Points.units(near(edit rng, limits)), Points.units(near(edit rng, limits))],
+    section: if sections > 0 { "S{rng.below(sections)}" } else { none },
   })
 
   grade = club.grades[rng.below(club.grades.size)].name

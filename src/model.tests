@@ -7,9 +7,10 @@ import ./points { ExactPoints, Percent, Points }
 import ./purse { Prize, Purse }
 import ./ranking { Score }
 import ./scope { Scope }
-import ./session { Pair, Session }
+import ./session { FieldId, Pair, Session }
 
-fn is_in(pair: Pair, group: Group) -> Bool {
+fn is_in(pair: Pair, group: Group, scope: Scope) -> Bool {
+  if scope is :field(field) and field.section != pair.section { return false }
   not pair.experience.any(held => group.under is some(limit) and held >= limit)
 }
 
@@ -23,16 +24,21 @@ fn model_deals_percent(club: Club, session: Session) -> Percent? {
 }
 
 fn model_scopes(club: Club, session: Session) -> List<Scope> {
-  var scopes: List<Scope> = [:field]
+  var scopes = List<Scope>()
+  if session.pairs.is_empty() { scopes.push(:field(FieldId {})) }
+  for pair in session.pairs {
+    scopes.push_unique(:field(FieldId { section: pair.section }))
+  }
+
   if model_grade(club, session).overall_points_per_table is not none { scopes.push(:overall) }
   scopes
 }
 
 // A group's scores, from the highest down.
-fn model_field(session: Session, group: Group) -> List<Score> {
+fn model_field(session: Session, group: Group, scope: Scope) -> List<Score> {
   var scores = List<Score>()
   for pair in session.pairs {
-    if is_in(pair, group) {
+    if is_in(pair, group, scope) {
       scores.insert(scores.count(other => other > pair.score), pair.score)
     }
   }
@@ -41,7 +47,7 @@ fn model_field(session: Session, group: Group) -> List<Score> {
 }
 
 fn model_payout(club: Club, session: Session, group: Group, scope: Scope) -> Payout {
-  pairs = session.pairs.count(pair => is_in(pair, group))
+  pairs = session.pairs.count(pair => is_in(pair, group, scope))
   if pairs < club.minimum_pairs { return :too_few_pairs }
   deals_percent = model_deals_percent(club, session) else return :too_few_deals
 
@@ -90,7 +96,7 @@ fn model_rankings(club: Club, session: Session) -> List<Ranking> {
   model_scopes(club, session).flat_map(scope => club.groups.map(group => Ranking {
     group,
     scope,
-    scores: model_field(session, group),
+    scores: model_field(session, group, scope),
     payout: model_payout(club, session, group, scope),
   }))
 }
@@ -102,7 +108,7 @@ fn model_awards(club: Club, session: Session, rankings: [Ranking]) -> List<Award
     var placings = List<Placing>(), best: Points = 0, won_in: Name? = none, won_scope: Scope? = none
     for held in by_group {
       Ranking { group, scope, scores, payout } = held
-      if not is_in(pair, group) { continue }
+      if not is_in(pair, group, scope) { continue }
 
       var places = List<Int>()
       for index, score in scores {

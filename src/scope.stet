@@ -4,13 +4,21 @@ must only panic explicitly
 
 import ./club { Grade }
 import ./points { PointsPerTable }
+import ./session { FieldId, Pair }
 
-pub type Scope = field | overall
+pub type Scope = field(FieldId) | overall
+
+pub fn Scope.ranks(self, pair: Pair) -> Bool {
+  match self {
+    :field(field) => pair.section == field.section
+    :overall => true
+  }
+}
 
 // Returns none if the grade doesn't rank this scope.
 pub fn Scope.rate(self, grade: Grade) -> PointsPerTable? {
   match self {
-    :field => grade.points_per_table
+    :field(_) => grade.points_per_table
     :overall => grade.overall_points_per_table
   }
 }

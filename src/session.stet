@@ -21,7 +21,13 @@ pub data Pair {
   name: Name,
   score: Score,
   experience: [Points; 2],  // Each player's lifetime points before this session.
+  section: Name? = none,
 }
+
+// Tells a session's fields apart.
+pub data FieldId { section: Name? = none }
+
+pub fn Pair.field(self) -> FieldId { FieldId { section: @section } }
 
 pub fn Pair.competes_in(self, group: Group) -> Bool {
   claim result

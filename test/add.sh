@@ -32,7 +32,7 @@ diff "$library/example/report.txt" report
 # A caller can also build the input without JSON, read all of the working, and tell refusals apart.
 cat > src/main.tests <<'STET'
 import club/bridge_awards { Contest, DealBand, Grade, Group, Pair, PlaceRow, Placing, Prize, Purse }
-import club/bridge_awards { Refusal, Results, TooLarge }
+import club/bridge_awards { FieldId, Refusal, Results, TooLarge }
 
 fn award(grade: Str, names: [Str]) -> Results {
   club = Club {
@@ -68,13 +68,13 @@ test "the working can be read" {
 
   prize = Prize { percent: 170, uncapped: 0.34, points: 0.30 }
   expect results.awards[1].placings
-    == [Placing { group: "Open", scope: :field, place: 1, sharing: 2, prize }]
+    == [Placing { group: "Open", scope: :field(FieldId {}), place: 1, sharing: 2, prize }]
 }
 
 test "each refusal can be told apart" {
   expect award("gala", ["x", "y"]) fails Refusal.unknown_grade("gala")
   expect award("club", ["x", "x"]) fails Refusal.repeated_pair("x")
-  expect award("lavish", ["x", "y"]) fails TooLarge { group: "Open", scope: :field }
+  expect award("lavish", ["x", "y"]) fails TooLarge { group: "Open", scope: :field(_) }
 }
 STET
 

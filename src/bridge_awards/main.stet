@@ -49,6 +49,8 @@ fn run(options: Options) {
     fail Failure.invalid(match e {
       Refusal(:unknown_grade(name)) => "the club has no grade named \"{name}\""
       Refusal(:repeated_pair(name)) => "the pair \"{name}\" is listed more than once"
+      Refusal(:missing_section(name)) =>
+        "the pair \"{name}\" needs a section, since other pairs have one"
       TooLarge { group, scope } =>
         "the full award in group {report.title(group, scope)} is too large to work out"
     })
