@@ -31,6 +31,7 @@ pub type PlacePercent = club.PlacePercent
 pub type PlacePercents = club.PlacePercents
 pub type Session = session.Session
 pub type Pair = session.Pair
+pub type Direction = session.Direction
 pub type Deals = session.Deals
 pub type Score = ranking.Score
 pub type Points = points.Points

@@ -72,7 +72,7 @@ test "a session is refused for an unknown grade, a repeated pair or an enormous 
   pairs = [pair("x", 50, 0), pair("y", 50, 0), pair("z", 40, 0)]
   expect award_session(lavish, Session { grade: "club", deals: 24, pairs }) fails TooLarge {
     group: "A",
-    scope: :field(FieldId { section: none }),
+    scope: :field(FieldId { section: none, direction: none }),
   }
 }
 

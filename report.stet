@@ -11,7 +11,6 @@ import ./src/fields
 import ./src/points { Rounding }
 import ./src/purse { Purse }
 import ./src/scope { Scope }
-import ./src/session { FieldId }
 
 pub fn text(results: Results) -> Text {
   claim never panics
@@ -43,12 +42,14 @@ fn by_score(given: [Award]) -> List<Award> {
   ranked
 }
 
-// A group's name with its label, such as "A (overall)".
+// A group's name with its label, such as "A (section Red, NS)" or "A (overall)".
 pub fn title(group: Str, scope: Scope) -> Text {
-  match scope {
-    :field(FieldId { section: none }) => group
-    :field(FieldId { section: some(name) }) => "{group} (section {name})"
-    :overall => "{group} (overall)"
+  :field(field) = scope else return "{group} (overall)"
+  match (field.section, field.direction) {
+    (none, none) => group
+    (none, some(direction)) => "{group} ({direction})"
+    (some(section), none) => "{group} (section {section})"
+    (some(section), some(direction)) => "{group} (section {section}, {direction})"
   }
 }
 

@@ -1,6 +1,6 @@
 import ./src/club { Club, Grade, Group, PlaceRow }
 import ./src/draws { Draw }
-import ./src/samples { club_with_overall, pair, sample_club, the_seven }
+import ./src/samples { club_with_overall, pair, red_and_blue, sample_club, the_seven, two_winners }
 import ./src/session { Pair, Session }
 
 fn report_for(club: Club, deals: Size = 18) -> Text {
@@ -148,6 +148,98 @@ test "a single field is also ranked overall, where the cap still applies" {
     """)
 }
 
+test "two directions have their own winners and places, and share their tables" {
+  report = text(bridge_awards.award_session(sample_club(), two_winners()))
+  expect report.lines()
+      .filter(line => ["Group", "  Full", "  Places", "  No"].any(start => line.starts_with(start)))
+      .join("\n")
+    == """
+      Group A (NS): 4 pairs
+        Full award: 0.1 a table x 3.5 tables x 100% for the deals = 0.35
+        Places pay: 100%, 70%
+      Group B (NS): 3 pairs
+        Full award: 0.1 a table x 2 tables x 100% for the deals = 0.2
+        Places pay: 100%
+      Group C (NS): 1 pair
+        No awards: the group is below the minimum size
+      Group A (EW): 3 pairs
+        Full award: 0.1 a table x 3.5 tables x 100% for the deals = 0.35
+        Places pay: 100%
+      Group B (EW): 1 pair
+        No awards: the group is below the minimum size
+      Group C (EW): 1 pair
+        No awards: the group is below the minimum size
+      """
+  expect entries(report) == [
+    "Chen & Diaz (group B, score 62.5): 0.35 from group A (NS)",
+    "Adams & Baker (group A, score 58.33): 0.25 from group A (NS)",
+    "Ito & Jones (group C, score 52.08): 0.00",
+    "Khan & López (group B, score 45.83): 0.00",
+    "Gupta & Haas (group A, score 58.33): 0.35 from group A (EW)",
+    "Evans & Fofana (group A, score 41.67): 0.00",
+    "Meyer & Novak (group C, score 31.26): 0.00",
+  ]
+}
+
+test "a pair takes an overall award only if it's more than its field's" {
+  results = bridge_awards.award_session(club_with_overall(0.10), two_winners())
+  expect results.awards.map(award => award.placings[1].points()) == [0.21, 0.35, 0, 0.21, 0, 0, 0]
+
+  report = text(results)
+  expect entries(report) == [
+    "Chen & Diaz (group B, score 62.5): 0.35 from group A (NS)",
+    "Adams & Baker (group A, score 58.33): 0.25 from group A (NS)",
+    "Ito & Jones (group C, score 52.08): 0.14 from group B (overall)",
+    "Khan & López (group B, score 45.83): 0.00",
+    "Gupta & Haas (group A, score 58.33): 0.35 from group A (EW)",
+    "Evans & Fofana (group A, score 41.67): 0.00",
+    "Meyer & Novak (group C, score 31.26): 0.00",
+  ]
+  expect report.split_text("\n\n").has("""
+    Ito & Jones (group C, score 52.08): 0.14 from group B (overall)
+      A (NS): place 3, unpaid
+      A (overall): place 4, unpaid
+      B (NS): place 2, unpaid
+      B (overall): place 2, 70% of the full award comes to 0.14
+      C (NS): place 1, but the group gives no awards
+      C (overall): place 1, but the group gives no awards
+    """)
+}
+
+test "sections with and without directions meet overall" {
+  results = bridge_awards.award_session(club_with_overall(0.10), red_and_blue())
+  expect results.awards[..2].map(award => award.placings[0].points()) == [0.14, 0.14]
+
+  report = text(results)
+  expect report.split_text("\n\n")
+      .filter(block => block.starts_with("Group A"))
+      .map(block => block.lines()[..2].join("\n"))
+      .join("\n")
+    == """
+      Group A (section Red): 4 pairs
+        Full award: 0.1 a table x 2 tables x 80% for the deals = 0.16
+      Group A (section Blue, NS): 3 pairs
+        Full award: 0.1 a table x 3 tables x 80% for the deals = 0.24
+      Group A (section Blue, EW): 3 pairs
+        Full award: 0.1 a table x 3 tables x 80% for the deals = 0.24
+      Group A (overall): 10 pairs
+        Full award: 0.1 a table x 5 tables x 80% for the deals = 0.4
+      """
+  expect entries(report) == [
+    "R1 (group A, score 60): 0.29 from group A (overall)",
+    "R2 (group A, score 60): 0.29 from group A (overall)",
+    "R3 (group A, score 45): 0.00",
+    "R4 (group A, score 35): 0.00",
+    "N1 (group A, score 60): 0.29 from group A (overall)",
+    "N2 (group A, score 55): 0.14 from group A (overall)",
+    "N3 (group A, score 35): 0.00",
+    "E1 (group A, score 52): 0.24 from group A (section Blue, EW)",
+    "E2 (group A, score 50): 0.00",
+    "E3 (group A, score 48): 0.00",
+  ]
+  expect report.count("  A (overall): tied for places 1-3, ") == 3
+}
+
 // The first line of each pair's entry.
 fn entries(report: Str) -> List<Str> { report.lines().filter(line => line.contains(", score ")) }
 
@@ -167,15 +259,24 @@ fn hundredths(units: Int) -> Text { "{units / 100}.{(units % 100).zero_pad(2)}" 
 
 fn model_label(scope: Scope) -> Text {
   :field(field) = scope else return " (overall)"
-  if field.section is some(name) { " (section {name})" } else { "" }
+  var parts = List<Text>()
+  if field.section is some(name) { parts.push("section {name}") }
+  if field.direction is some(:north_south) { parts.push("NS") }
+  if field.direction is some(:east_west) { parts.push("EW") }
+  if parts.is_empty() { "" } else { " ({parts.join(", ")})" }
 }
 
-fn model_purse(purse: Purse, scope: Scope, pairs: Int, club: Club, results: Results) -> Text {
+fn model_purse(purse: Purse, held: Contest, club: Club, results: Results) -> Text {
   for_deals = results.deals_percent else panic("the group pays")
   var rate = results.grade.points_per_table
-  if scope is :overall {
+  if held.scope is :overall {
     rate = results.grade.overall_points_per_table else panic("it has a rate")
   }
+
+  pairs = results.awards.count(award => {
+    if held.scope is :field(field) and field.section != award.pair.section { return false }
+    award.placings.any(placing => placing.group == held.group)
+  })
 
   var out = "  Full award: {figure(rate.units, 4)} a table"
   out += " x {figure(pairs * 5, 1)} table{if pairs == 2 { "" } else { "s" }}"
@@ -230,7 +331,7 @@ fn model_report(club: Club, session: Session, results: Results) -> Text {
     out += match held.payout {
       :too_few_pairs => "  No awards: the group is below the minimum size\n"
       :too_few_deals => "  No awards: too few deals were played\n"
-      :pays(purse) => model_purse(purse, held.scope, pairs, club, results)
+      :pays(purse) => model_purse(purse, held, club, results)
     }
   }
 

@@ -4,7 +4,7 @@
 must only panic explicitly
 
 import ./club { Club, Grade, Group, Name }
-import ./points { Points, PointsPerTable }
+import ./points { Points }
 import ./purse { Prize, Purse }
 import ./ranking { Field, Score }
 import ./scope { Scope }
@@ -44,38 +44,41 @@ pub fn Contest.new(
   entrants = session.pairs.filter(pair => scope.ranks(pair) and pair.competes_in(group))
   scores = entrants.map(pair => pair.score)
   prove scores.size == session.pairs.count(pair => scope.ranks(pair) and pair.competes_in(group))
-  payout = find_payout(club, grade, group, scope, scores.size, session.deals)
+  seated = session.pairs.count(pair => scope.seats(pair) and pair.competes_in(group))
+  payout = find_payout(club, grade, group, scope, scores.size, seated, session.deals)
   Contest { group: group.name, scope, field: Field(scores), payout }
 }
 
+// The `pairs` that are ranked decide the places, and those that are `seated` decide the tables.
 fn find_payout(
   club: Club,
   grade: Grade,
   group: Group,
   scope: Scope,
   pairs: Size,
+  seated: Size,
   deals: Int,
 ) -> Payout {
   require scope.rate(grade) is not none
   claim if succeeds {
-    result.follows_tables(club, grade, group, scope, pairs, deals)
+    result.follows_tables(club, grade, group, scope, pairs, seated, deals)
   }
 
   claim fails
     == (pairs >= club.minimum_pairs
       and club.deal_band(deals) is some(band)
       and scope.rate(grade) is some(rate)
-      and rate.units * (pairs * 5) * band.percent.units > Int.max_value())
+      and rate.units * (seated * 5) * band.percent.units > Int.max_value())
 
   row = club.place_row(pairs) else return :too_few_pairs
   band = club.deal_band(deals) else return :too_few_deals
   rate = scope.rate(grade) else never
-  full_award = points.full_award(rate, pairs, band.percent)
+  full_award = points.full_award(rate, seated, band.percent)
     else fail TooLarge { group: group.name, scope }
   cap = lower_cap(grade.cap, group.cap)
   :pays(Purse {
     points_per_table: rate,
-    half_tables: pairs,
+    half_tables: seated,
     deals_percent: band.percent,
     full_award,
     percents: row.percents,
@@ -125,20 +128,24 @@ pub spec fn is_too_large(
   scope: Scope,
   session: Session,
 ) -> Bool {
-  pairs = session.pairs.count(pair => pair.competes_in(group))
+  pairs = session.pairs.count(pair => scope.ranks(pair) and pair.competes_in(group))
+  seated = session.pairs.count(pair => scope.seats(pair) and pair.competes_in(group))
   pairs >= club.minimum_pairs
     and club.deal_band(session.deals) is some(band)
     and scope.rate(grade) is some(rate)
-    and rate.units * (pairs * 5) * band.percent.units > 9_223_372_036_854_775_807
+    and rate.units * (seated * 5) * band.percent.units > 9_223_372_036_854_775_807
 }
 
-// Whether this holds just the scores of the pairs that compete in the group, and pays by the
-// tables.
+// Whether this holds just the scores of its scope's pairs that compete in the group, and pays by
+// the tables.
 pub spec fn Contest.is_for(self, club: Club, grade: Grade, group: Group, session: Session) -> Bool {
-  entrants = session.pairs.filter(pair => pair.competes_in(group))
+  entrants = session.pairs.filter(pair => @scope.ranks(pair) and pair.competes_in(group))
+  seated = session.pairs.count(pair => @scope.seats(pair) and pair.competes_in(group))
   @group == group.name
     and is_permutation(@field.scores, entrants.map(pair => pair.score))
-    and @payout.follows_tables(club, grade, group, @scope, @field.scores.size, session.deals)
+    and @payout.follows_tables(
+      club, grade, group, @scope, @field.scores.size, seated, session.deals,
+    )
 }
 
 spec fn Payout.follows_tables(
@@ -148,6 +155,7 @@ spec fn Payout.follows_tables(
   group: Group,
   scope: Scope,
   pairs: Size,
+  seated: Size,
   deals: Int,
 ) -> Bool {
   match self {
@@ -156,9 +164,9 @@ spec fn Payout.follows_tables(
     :pays(purse) => club.place_row(pairs) is some(row)
       and club.deal_band(deals) is some(band)
       and scope.rate(grade) == purse.points_per_table
-      and purse.half_tables == pairs
+      and purse.half_tables == seated
       and purse.deals_percent == band.percent
-      and purse.full_award.units == purse.points_per_table.units * (pairs * 5) * band.percent.units
+      and purse.full_award.units == purse.points_per_table.units * (seated * 5) * band.percent.units
       and purse.percents == row.percents
       and purse.rounding == club.rounding
       and purse.cap == lower_cap(grade.cap, group.cap)

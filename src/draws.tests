@@ -3,24 +3,27 @@ import random { Rng }
 import ./club { Club, DealBand, Grade, Group, PlacePercent, PlaceRow }
 import ./points { Percent, Points, PointsPerTable, Rounding }
 import ./ranking { Score }
-import ./session { Pair, Session }
+import ./session { Direction, Pair, Session }
 
 pub const most_pairs = 120
 
-pub data Draw { seed: Int, pairs: Int where 0 <= it <= most_pairs }
+pub data Draw { seed: Int, pairs: Int where 0 <= it <= most_pairs, is_divided: Bool }
 
 pub fn one_of_each_size() -> List<Draw> {
-  List.filled_by(most_pairs + 1, pairs => Draw { seed: 0, pairs })
+  [false, true].flat_map(is_divided => {
+    List.filled_by(most_pairs + 1, pairs => Draw { seed: 0, pairs, is_divided })
+  })
 }
 
-pub fn Draw.inputs(self) -> (Club, Session) { inputs_for(@seed, @pairs) }
+pub fn Draw.inputs(self) -> (Club, Session) { inputs_for(@seed, @pairs, @is_divided) }
 
 // This can also make a field that's too large to try in every generated test.
-pub fn inputs_for(seed: Int, pairs: Size) -> (Club, Session) {
+pub fn inputs_for(seed: Int, pairs: Size, is_divided: Bool = false) -> (Club, Session) {
   // Generated seeds are often small, so each number of pairs has clubs of its own.
   var rng = random.new(i128(seed) * (most_pairs + 1) + pairs)
   club = draw_club(edit rng)
-  session = draw_session(edit rng, club, pairs)
+  var session = draw_session(edit rng, club, pairs)
+  if is_divided { divide(edit rng, edit session.pairs) }
   (club, session)
 }
 
@@ -65,12 +68,10 @@ fn draw_session(edit rng: Rng, club: Club, size: Size) -> Session {
   spread = one_of(edit rng, [0, 3, size, 1_000_000])
   score_step = one_of(edit rng, [1, 2500, 10_0000])
   limits = club.groups.map(group => group.under?.units else 3000_00)
-  sections = one_of(edit rng, [0, 0, 1, 2, 3, 12])
   pairs = List.filled_by(size, index => Pair {
     name: "pair {rng.below(100)}.{index}",
     score: Score.units(rng.between(-spread, spread) * score_step),
     experience: [Points.units(near(edit rng, limits)), Points.units(near(edit rng, limits))],
-    section: if sections > 0 { "S{rng.below(sections)}" } else { none },
   })
 
   grade = club.grades[rng.below(club.grades.size)].name
@@ -78,6 +79,23 @@ fn draw_session(edit rng: Rng, club: Club, size: Size) -> Session {
     grade,
     deals: near(edit rng, club.deals.map(band => Int(band.from_deals)) + [100]),
     pairs,
+  }
+}
+
+// Scatters the pairs among sections, and gives some of those directions, which may be far from
+// even.
+fn divide(edit rng: Rng, edit pairs: [Pair]) {
+  sections = one_of(edit rng, [1, 1, 2, 3, 12])
+  is_named = sections > 1 or rng.chance(0.5)
+  for section, members in List.filled_by(pairs.size, at => at).group_by(_ => rng.below(sections)) {
+    has_directions = members.size >= 2 and rng.chance(0.7)
+    var directions = copy Direction.all[..]
+    while directions.size < members.size { directions.push(one_of(edit rng, Direction.all)) }
+    rng.shuffle(edit directions)
+    for seat, at in members {
+      if is_named { pairs[at].section = "S{section}" }
+      if has_directions { pairs[at].direction = directions[seat] }
+    }
   }
 }
 

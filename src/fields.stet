@@ -5,10 +5,15 @@ must only panic explicitly
 import ./club { Name }
 import ./session { FieldId, Pair }
 
-// Returns each field once. A session with no pairs still has one, which is empty.
+// Returns each field once, with sections in order of first appearance and NS before EW. A session
+// with no pairs still has one, which is empty.
 pub fn in_order(pairs: [Pair]) -> List<FieldId> {
   if pairs.is_empty() { return [FieldId {}] }
-  Set.of(pairs.map(pair => pair.field())).keys()
+
+  sections = Set.of(pairs.map(pair => pair.section))
+  Set.of(pairs.map(pair => pair.field())).keys().sorted_by(field => {
+    (sections.position(field.section) else never, field.direction is some(:east_west))
+  })
 }
 
 // Returns the name of a pair that has no section, if others have one.

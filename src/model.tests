@@ -7,11 +7,16 @@ import ./points { ExactPoints, Percent, Points }
 import ./purse { Prize, Purse }
 import ./ranking { Score }
 import ./scope { Scope }
-import ./session { FieldId, Pair, Session }
+import ./session { Direction, FieldId, Pair, Session }
 
-fn is_in(pair: Pair, group: Group, scope: Scope) -> Bool {
+fn is_at_a_table(pair: Pair, group: Group, scope: Scope) -> Bool {
   if scope is :field(field) and field.section != pair.section { return false }
   not pair.experience.any(held => group.under is some(limit) and held >= limit)
+}
+
+fn is_in(pair: Pair, group: Group, scope: Scope) -> Bool {
+  if scope is :field(field) and field.direction != pair.direction { return false }
+  is_at_a_table(pair, group, scope)
 }
 
 fn model_grade(club: Club, session: Session) -> Grade {
@@ -27,7 +32,15 @@ fn model_scopes(club: Club, session: Session) -> List<Scope> {
   var scopes = List<Scope>()
   if session.pairs.is_empty() { scopes.push(:field(FieldId {})) }
   for pair in session.pairs {
-    scopes.push_unique(:field(FieldId { section: pair.section }))
+    directions: List<Direction?> = if pair.direction is none {
+      [none]
+    } else {
+      [:north_south, :east_west]
+    }
+
+    for direction in directions {
+      scopes.push_unique(:field(FieldId { section: pair.section, direction }))
+    }
   }
 
   if model_grade(club, session).overall_points_per_table is not none { scopes.push(:overall) }
@@ -57,11 +70,12 @@ fn model_payout(club: Club, session: Session, group: Group, scope: Scope) -> Pay
     rate = grade.overall_points_per_table else panic("it's ranked overall")
   }
 
+  half_tables = session.pairs.count(pair => is_at_a_table(pair, group, scope))
   billionths =
-    i128(1_000_000_000) * rate.units * pairs * deals_percent.units / (1_0000 * 2 * 100_00)
+    i128(1_000_000_000) * rate.units * half_tables * deals_percent.units / (1_0000 * 2 * 100_00)
   :pays(Purse {
     points_per_table: rate,
-    half_tables: pairs,
+    half_tables,
     deals_percent,
     full_award: ExactPoints.units(Int(billionths)),
     percents: club.places[club.places.count(row => pairs >= row.from_pairs) - 1].percents,
@@ -158,6 +172,9 @@ test "a field of each size matches the model, and those draws reach the hard cas
   expect given.any(award => award.points > 0 and award.placings.any(own => own.prize is none))
   expect given.any(award => award.won_in is some(group) and group != "Open")
   expect given.any(award => award.won_scope is some(:overall))
+  expect given.any(
+    award => award.won_scope is some(:field(FieldId { section: some(_), direction: some(_) }))
+  )
   expect given.any(
     award => award.points > 0 and award.placings.count(own => own.points() == award.points) > 1
   )

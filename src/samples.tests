@@ -7,6 +7,22 @@ import ./session { Pair, Session }
 
 pub const club_json: [u8] = embed "../example/club.json"
 pub const session_json: [u8] = embed "../example/session.json"
+pub const two_winners_json: [u8] = embed "../example/two_winners.json"
+
+pub const red_and_blue_json: Str = `
+  {"grade": "club", "deals": 18, "pairs": [
+    {"name": "R1", "section": "Red", "score": 60, "experience": [600, 600]},
+    {"name": "R2", "section": "Red", "score": 60, "experience": [600, 600]},
+    {"name": "R3", "section": "Red", "score": 45, "experience": [600, 600]},
+    {"name": "R4", "section": "Red", "score": 35, "experience": [600, 600]},
+    {"name": "E1", "section": "Blue", "direction": "EW", "score": 52, "experience": [600, 600]},
+    {"name": "E2", "section": "Blue", "direction": "EW", "score": 50, "experience": [600, 600]},
+    {"name": "E3", "section": "Blue", "direction": "EW", "score": 48, "experience": [600, 600]},
+    {"name": "N1", "section": "Blue", "direction": "NS", "score": 60, "experience": [600, 600]},
+    {"name": "N2", "section": "Blue", "direction": "NS", "score": 55, "experience": [600, 600]},
+    {"name": "N3", "section": "Blue", "direction": "NS", "score": 35, "experience": [600, 600]}
+  ]}
+  `
 
 pub fn sample_club() -> Club {
   json.decode_strict<Club>(club_json) catch e { panic("the example can be read: {e}") }
@@ -19,8 +35,12 @@ pub fn club_with_overall(rate: PointsPerTable) -> Club {
   tables
 }
 
-pub fn the_seven() -> Session {
-  json.decode_strict<Session>(session_json) catch e { panic("the example can be read: {e}") }
+pub fn the_seven() -> Session { read_session(session_json) }
+pub fn two_winners() -> Session { read_session(two_winners_json) }
+pub fn red_and_blue() -> Session { read_session(red_and_blue_json) }
+
+fn read_session(source: [u8]) -> Session {
+  json.decode_strict<Session>(source) catch e { panic("the example can be read: {e}") }
 }
 
 // A pair whose more experienced player holds `held` points.

@@ -10,6 +10,14 @@ pub type Scope = field(FieldId) | overall
 
 pub fn Scope.ranks(self, pair: Pair) -> Bool {
   match self {
+    :field(field) => pair.section == field.section and pair.direction == field.direction
+    :overall => true
+  }
+}
+
+// Both directions of a section count toward its tables, and so play for the same full award.
+pub fn Scope.seats(self, pair: Pair) -> Bool {
+  match self {
     :field(field) => pair.section == field.section
     :overall => true
   }

@@ -22,12 +22,29 @@ pub data Pair {
   score: Score,
   experience: [Points; 2],  // Each player's lifetime points before this session.
   section: Name? = none,
+  direction: Direction? = none,
 }
 
-// Tells a session's fields apart.
-pub data FieldId { section: Name? = none }
+pub type Direction = north_south | east_west
 
-pub fn Pair.field(self) -> FieldId { FieldId { section: @section } }
+pub Direction is Json {
+  north_south as "NS"
+  east_west as "EW"
+}
+
+pub Direction is Shown {
+  fn text(self) -> Text {
+    match self {
+      :north_south => "NS"
+      :east_west => "EW"
+    }
+  }
+}
+
+// A field is a section without directions, or one direction of a section.
+pub data FieldId { section: Name? = none, direction: Direction? = none }
+
+pub fn Pair.field(self) -> FieldId { FieldId { section: @section, direction: @direction } }
 
 pub fn Pair.competes_in(self, group: Group) -> Bool {
   claim result
