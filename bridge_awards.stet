@@ -76,6 +76,8 @@ pub type Refusal =
   | unknown_grade(Text)
   | repeated_pair(Name)
   | missing_section(Name)  // This pair has no section, though others have.
+  | missing_direction(Name)  // This pair has no direction, though others in its section have.
+  | empty_direction(section: Name?, direction: Direction)  // The whole section sits the other way.
 
 pub fn award_session(club: Club, session: Session) -> Results fails Refusal | TooLarge {
   claim never panics
@@ -107,6 +109,10 @@ pub fn award_session(club: Club, session: Session) -> Results fails Refusal | To
   grade = club.grade(session.grade) else fail :unknown_grade(session.grade)
   if repeated_name(session.pairs) is some(name) { fail :repeated_pair(name) }
   if fields.missing_section(session.pairs) is some(name) { fail :missing_section(name) }
+  if fields.missing_direction(session.pairs) is some(name) { fail :missing_direction(name) }
+  if fields.empty_direction(session.pairs) is some((section, direction)) {
+    fail :empty_direction(section, direction)
+  }
 
   by_field = contests_by_field(club, grade, session)
   overall = hold_contests(club, grade, :overall, session)

@@ -92,3 +92,10 @@ test "if one pair has a section, they all need one" {
   pairs: List<Pair> = [in_section("Red", pair("x", 50, 0)), pair("y", 50, 0)]
   expect club_night(each(pairs, pairs.reversed())) fails :missing_section("y")
 }
+
+test "a section can't borrow its other direction from another section" {
+  expect club_night([
+    Pair { ..pair("x", 50, 0), section: "Red", direction: :north_south },
+    Pair { ..pair("y", 50, 0), section: "Blue", direction: :east_west },
+  ]) fails :empty_direction(some("Red"), :east_west)
+}

@@ -240,6 +240,18 @@ test "sections with and without directions meet overall" {
   expect report.count("  A (overall): tied for places 1-3, ") == 3
 }
 
+test "a session with no pairs has one empty field, and any overall" {
+  nobody = Session { grade: "club", deals: 24, pairs: [] }
+  (club, labels): (Club, List<Str>) =
+    each((sample_club(), [""]), (club_with_overall(0.10), ["", " (overall)"]))
+  blocks = labels.flat_map(label => ["A", "B", "C"].map(group => {
+    "\nGroup {group}{label}: 0 pairs\n  No awards: the group is below the minimum size\n"
+  }))
+
+  expect text(bridge_awards.award_session(club, nobody))
+    == "Grade: club\nDeals: 24\n" + blocks.join("")
+}
+
 // The first line of each pair's entry.
 fn entries(report: Str) -> List<Str> { report.lines().filter(line => line.contains(", score ")) }
 

@@ -3,7 +3,7 @@
 must only panic explicitly
 
 import ./club { Name }
-import ./session { FieldId, Pair }
+import ./session { Direction, FieldId, Pair }
 
 // Returns each field once, with sections in order of first appearance and NS before EW. A session
 // with no pairs still has one, which is empty.
@@ -20,4 +20,28 @@ pub fn in_order(pairs: [Pair]) -> List<FieldId> {
 pub fn missing_section(pairs: [Pair]) -> Name? {
   if pairs.all(pair => pair.section is none) { return none }
   pairs.first_where(pair => pair.section is none)?.name
+}
+
+// Returns the name of a pair that has no direction, if others in its section have one.
+pub fn missing_direction(pairs: [Pair]) -> Name? {
+  directed = Set.of(pairs.filter(pair => pair.direction is not none).map(pair => pair.section))
+  pairs.first_where(pair => pair.direction is none and directed.has(pair.section))?.name
+}
+
+// Returns a direction of a section in which nobody sits, though some pairs sit in the other.
+pub fn empty_direction(pairs: [Pair]) -> (Name?, Direction)? {
+  filled = Set.of(pairs.map(pair => pair.field()))
+  for field in filled {
+    opponents = opposite(field.direction else continue)
+    if not filled.has(FieldId { ..field, direction: opponents }) {
+      return (field.section, opponents)
+    }
+  }
+
+  none
+}
+
+table opposite(direction: Direction) -> Direction {
+  :north_south => :east_west
+  :east_west   => :north_south
 }

@@ -47,10 +47,7 @@ fn run(options: Options) {
   session = read<Session>(options.session)
   results = bridge_awards.award_session(club, session) catch e {
     fail Failure.invalid(match e {
-      Refusal(:unknown_grade(name)) => "the club has no grade named \"{name}\""
-      Refusal(:repeated_pair(name)) => "the pair \"{name}\" is listed more than once"
-      Refusal(:missing_section(name)) =>
-        "the pair \"{name}\" needs a section, since other pairs have one"
+      Refusal(refusal) => explain(refusal)
       TooLarge { group, scope } =>
         "the full award in group {report.title(group, scope)} is too large to work out"
     })
@@ -58,6 +55,20 @@ fn run(options: Options) {
 
   io.write_stdout(report.text(results)) catch e {
     fail Failure.write_failed("the output is incomplete: {e.text()}")
+  }
+}
+
+fn explain(refusal: Refusal) -> Text {
+  match refusal {
+    :unknown_grade(name) => "the club has no grade named \"{name}\""
+    :repeated_pair(name) => "the pair \"{name}\" is listed more than once"
+    :missing_section(name) => "the pair \"{name}\" needs a section, since other pairs have one"
+    :missing_direction(name) =>
+      "the pair \"{name}\" needs a direction, since other pairs in its section have one"
+    :empty_direction(section, direction) => {
+      whole = if section is some(name) { "section \"{name}\"" } else { "the session" }
+      "{whole} has no {direction} pairs: give it both directions, or neither"
+    }
   }
 }
 

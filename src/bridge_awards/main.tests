@@ -1,7 +1,7 @@
 // These tests run the real main on a simulated machine.
 import server/scenarios { CommandResult, run_command, start_command, write_file }
 import ../draws { Draw }
-import ../samples { club_json, session_json }
+import ../samples { club_json, red_and_blue_json, session_json, two_winners_json }
 
 const expected_report: [u8] = embed "../../example/report.txt"
 
@@ -14,9 +14,9 @@ fn with_tool(scene: fn()) {
 }
 
 // Runs the example with `from` changed to `to` in both files, and expects it to be refused.
-fn expect_refusal(from: Str, to: Str, message: Str) {
+fn expect_refusal(from: Str, to: Str, message: Str, session: [u8] = session_json) {
   write_file("club.json", club_json.replace(from, to))
-  write_file("session.json", session_json.replace(from, to))
+  write_file("session.json", session.replace(from, to))
   expect run_command("club.json session.json")
     == CommandResult { exit_code: 1, stderr: "bridge_awards: {message}\n" }
 }
@@ -88,6 +88,50 @@ test "a session that can't be awarded is refused" with scenarios {
       `0.10, "overall_points_per_table": 9000000000`,
       "the full award in group A (overall) is too large to work out",
     )
+  })
+}
+
+test "sections and directions that don't make whole fields are refused" with scenarios {
+  (from, to, message): (Str, Str, Str) = each(
+    (`"R3", "section": "Red"`, `"R3"`, `the pair "R3" needs a section, since other pairs have one`),
+    (
+      `"direction": "NS", "score": 55`,
+      `"score": 55`,
+      `the pair "N2" needs a direction, since other pairs in its section have one`,
+    ),
+    ("EW", "NS", `section "Blue" has no EW pairs: give it both directions, or neither`),
+    ("NS", "EW", `section "Blue" has no NS pairs: give it both directions, or neither`),
+    ("N3", "R4", `the pair "R4" is listed more than once`),
+    (
+      `"NS", "score": 60`,
+      `"ns", "score": 60`,
+      "session.json: pairs[7].direction: must be NS or EW",
+    ),
+    (
+      `"R1", "section": "Red"`,
+      `"R1", "section": " "`,
+      "session.json: pairs[0].section: can't be blank",
+    ),
+  )
+  with_tool(() => expect_refusal(from, to, message, red_and_blue_json))
+}
+
+test "one direction alone is refused in a session without sections" with scenarios {
+  message = "the session has no EW pairs: give it both directions, or neither"
+  with_tool(() => expect_refusal("EW", "NS", message, two_winners_json))
+}
+
+test "nulls, or an overall rate on another grade, leave the report as it was" with scenarios {
+  tables = each(
+    club_json.replace(`"points_per_table"`, `"overall_points_per_table": null, "points_per_table"`),
+    club_json.replace("0.25", `0.25, "overall_points_per_table": 0.50`),
+  )
+  nulls = each("", `"section": null, "direction": null, `)
+  with_tool(() => {
+    write_file("club.json", tables)
+    write_file("session.json", session_json.replace(`"score"`, nulls + `"score"`))
+    expect run_command("club.json session.json")
+      == CommandResult { stdout: expected_report.utf8_lossy() }
   })
 }
 
