@@ -18,28 +18,39 @@ pub fn text(results: Results) -> Text {
   // No name can send an escape to the terminal.
   claim every byte in result.bytes { byte == '\n' or (byte >= ' ' and byte != 127) }
 
-  var lines: List<Text> = ["Grade: {results.grade.name}", "Deals: {results.deals}"]
-  for contest in results.contests { lines += [""] + contest_lines(contest) }
-  for award in in_order(results.awards) { lines += [""] + award_lines(award) }
-
-  // A line break or an escape in a name could otherwise forge a line of the report.
-  lines.map(line => printf.replace_control_chars(line) + "\n").join("")
+  var out = ""
+  add_lines(edit out, ["Grade: {results.grade.name}", "Deals: {results.deals}"])
+  for contest in results.contests { add_lines(edit out, [""] + contest_lines(contest)) }
+  for at in in_order(results.awards) { add_lines(edit out, [""] + award_lines(results.awards[at])) }
+  out
 }
 
-fn in_order(given: [Award]) -> List<Award> {
-  by_field = given.group_by(award => award.pair.field())
-  fields.in_order(given.map(award => award.pair))
-    .flat_map(field => by_score(by_field.get(field) else []))
+fn add_lines(edit out: Text, lines: [Text]) {
+  for line in lines {
+    // A line break or an escape in a name could otherwise forge a line of the report.
+    out.add(printf.replace_control_chars(line))
+    out.push('\n')
+  }
 }
 
-fn by_score(given: [Award]) -> List<Award> {
-  claim is_permutation(result, given)
-  claim every i in 1..result.size { result[i - 1].pair.score >= result[i].pair.score }
-  claim keeps_ties(result, given, (a, b) => a.pair.score > b.pair.score)
+// Returns the awards' indexes field by field, and from the highest score down within each.
+fn in_order(given: [Award]) -> List<Int> {
+  claim is_permutation(result, range_list(0, given.size))
+  claim every j in 0..result.size {
+    every i in 0..j {
+      first = given[result[i]].pair
+      second = given[result[j]].pair
+      if first.field() == second.field() {
+        first.score > second.score or (first.score == second.score and result[i] < result[j])
+      }
+    }
+  }
 
-  var ranked = copy given
-  ranked.sort_with((a, b) => a.pair.score > b.pair.score)
-  ranked
+  sections = Set.of(given.map(award => award.pair.section))
+  List.filled_by(given.size, at => Int(at)).sorted_by(at => {
+    pair = given[at].pair
+    (fields.turn(pair.field(), sections), -i128(pair.score.units))
+  })
 }
 
 // A group's name with its label, such as "A (section Red, NS)" or "A (overall)".

@@ -5,15 +5,20 @@ must only panic explicitly
 import ./club { Name }
 import ./session { Direction, FieldId, Pair }
 
-// Returns each field once, with sections in order of first appearance and NS before EW. A session
-// with no pairs still has one, which is empty.
+// Returns each field once. A session with no pairs still has one, which is empty.
 pub fn in_order(pairs: [Pair]) -> List<FieldId> {
   if pairs.is_empty() { return [FieldId {}] }
 
   sections = Set.of(pairs.map(pair => pair.section))
-  Set.of(pairs.map(pair => pair.field())).keys().sorted_by(field => {
-    (sections.position(field.section) else never, field.direction is some(:east_west))
-  })
+  Set.of(pairs.map(pair => pair.field())).keys().sorted_by(field => turn(field, sections))
+}
+
+// A field with a lower turn comes first. Sections go in the set's order, and NS before EW.
+pub fn turn(field: FieldId, sections: Set<Name?>) -> Int {
+  require sections.has(field.section)
+
+  section = sections.position(field.section) else never
+  2 * section + Int(field.direction is some(:east_west))
 }
 
 // Returns the name of a pair that has no section, if others have one.

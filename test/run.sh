@@ -1,5 +1,5 @@
 #!/bin/sh
-# Runs the built program, $PROGRAM, on a field far larger than any real one.
+# Runs the built program, $PROGRAM, on sessions far larger than any real one.
 set -eu
 
 scratch=$(mktemp -d)
@@ -10,7 +10,10 @@ cat > club.json <<'JSON'
 {
   "groups": [{"name": "A"}, {"name": "B", "under": 500, "cap": 100}],
   "minimum_pairs": 3,
-  "grades": [{"name": "worldwide", "points_per_table": 0.01}],
+  "grades": [
+    {"name": "worldwide", "points_per_table": 0.01},
+    {"name": "sectioned", "points_per_table": 0.10, "overall_points_per_table": 0.01}
+  ],
   "deals": [{"from_deals": 24, "percent": 100}],
   "places": [{"from_pairs": 3, "percents": [100, 70, 50]}],
   "rounding": "nearest"
@@ -38,4 +41,32 @@ pair 99997 (group B, score 49998): 125.00 from group A
 pair 99995 (group B, score 49997): 100.00 from group B
 TEXT
 grep ' from group ' report | diff expected -
+test "$(grep -c '^pair ' report)" = 100000
+
+# 4,000 sections of 13 NS and 12 EW pairs, which are entered a seat at a time. No scores tie.
+awk 'BEGIN {
+  print "{\"grade\": \"sectioned\", \"deals\": 24, \"pairs\": ["
+  for (i = 0; i < 100000; i++) {
+    printf "%s{\"name\": \"pair %d\", \"score\": %d, \"experience\": [0, 10],", (i ? "," : ""), i, i
+    printf "\"section\": \"S%d\", \"direction\": \"%s\"}\n", i % 4000, (i < 52000 ? "NS" : "EW")
+  }
+  print "]}"
+}' > session.json
+
+timeout 10 "$PROGRAM" club.json session.json > report
+
+# Each field plays for 12.5 tables and pays three places. Three pairs win more overall.
+cat > expected <<'TEXT'
+pair 48000 (group B, score 48000): 1.25 from group A (section S0, NS)
+pair 44000 (group B, score 44000): 0.88 from group A (section S0, NS)
+pair 40000 (group B, score 40000): 0.63 from group A (section S0, NS)
+pair 96000 (group B, score 96000): 1.25 from group A (section S0, EW)
+pair 92000 (group B, score 92000): 0.88 from group A (section S0, EW)
+pair 88000 (group B, score 88000): 0.63 from group A (section S0, EW)
+pair 99997 (group B, score 99997): 250.00 from group A (overall)
+pair 99998 (group B, score 99998): 350.00 from group A (overall)
+pair 99999 (group B, score 99999): 500.00 from group A (overall)
+TEXT
+grep -E ' from group . \((section S0,|overall)' report | diff expected -
+test "$(grep -c ' from group ' report)" = 24000
 test "$(grep -c '^pair ' report)" = 100000
