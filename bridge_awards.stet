@@ -6,7 +6,7 @@ part promises
 
 must only panic explicitly
 
-import ./src/club
+import ./src/club { a_name_stands_for_one_group }
 import ./src/contest
 import ./src/fields
 import ./src/points
@@ -83,9 +83,16 @@ pub fn award_session(club: Club, session: Session) -> Results fails Refusal | To
   claim never panics
   claim terminates
   claim if succeeds { result.is_for(club, session) }
+  claim if succeeds {
+    are_in_order(result.contests, club, result.grade, fields.in_order(session.pairs), session)
+  }
+
   claim succeeds
     == (club.grade(session.grade) is some(grade)
       and repeated_name(session.pairs) is none
+      and fields.missing_section(session.pairs) is none
+      and fields.missing_direction(session.pairs) is none
+      and fields.empty_direction(session.pairs) is none
       and every group in club.groups {
         every scope: Scope { not contest.is_too_large(club, grade, group, scope, session) }
       })
@@ -99,11 +106,17 @@ pub fn award_session(club: Club, session: Session) -> Results fails Refusal | To
     session.pairs.count(pair => pair.name == name) >= 2
   }
 
+  claim if fails Refusal(:missing_section(name)) { fields.missing_section(session.pairs) == name }
+  claim if fails Refusal(:missing_direction(name)) {
+    fields.missing_direction(session.pairs) == name
+  }
+
+  claim if fails Refusal(:empty_direction(section, direction)) {
+    fields.empty_direction(session.pairs) == (section, direction)
+  }
+
   claim if fails TooLarge(refusal) {
-    club.grade(session.grade) is some(grade) and any group in club.groups {
-      group.name == refusal.group
-        and contest.is_too_large(club, grade, group, refusal.scope, session)
-    }
+    club.grade(session.grade) is some(grade) and refusal.is_true(club, grade, session)
   }
 
   grade = club.grade(session.grade) else fail :unknown_grade(session.grade)
@@ -114,23 +127,82 @@ pub fn award_session(club: Club, session: Session) -> Results fails Refusal | To
     fail :empty_direction(section, direction)
   }
 
-  by_field = contests_by_field(club, grade, session)
+  rank_session(club, grade, session)
+}
+
+fn rank_session(club: Club, grade: Grade, session: Session) -> Results {
+  proved require club.grade(session.grade) == grade
+  claim if succeeds { result.is_for(club, session) }
+  claim if succeeds {
+    are_in_order(result.contests, club, result.grade, fields.in_order(session.pairs), session)
+  }
+
+  claim if succeeds {
+    every group in club.groups {
+      every scope: Scope { not contest.is_too_large(club, grade, group, scope, session) }
+    }
+  }
+
+  claim if fails TooLarge(refusal) { refusal.is_true(club, grade, session) }
+
+  order = fields.in_order(session.pairs)
+  by_field = contests_by_field(club, grade, order, session)
   overall = hold_contests(club, grade, :overall, session)
-  awards = session.pairs.map(pair => {
-    award_pair(pair, by_field[pair.field()][..pair.own_group(club) + 1], overall)
-  })
+  proof no_scope_is_too_large(club, grade, order, session)
 
   contests = by_field.values().flat_map(in_field => in_field) + overall
+  proof joining_keeps_the_contests(
+    contests,
+    by_field.values(),
+    overall,
+    club,
+    grade,
+    order,
+    session,
+  )
+
+  awards = session.pairs.map(pair => {
+    in_field = by_field[pair.field()]
+    proof pair_is_scored(in_field, club, grade, :field(pair.field()), session, pair)
+    proof pair_is_scored(overall, club, grade, :overall, session, pair)
+    award = award_pair(pair, in_field[..pair.own_group(club) + 1], overall)
+    proof placings_come_from_the_contests(award, contests, in_field, overall, club, grade, session)
+    award
+  })
+
   deals_percent = club.deal_band(session.deals)?.percent
   Results { grade, deals: session.deals, deals_percent, contests, awards }
 }
 
-fn contests_by_field(club: Club, grade: Grade, session: Session) -> Map<FieldId, List<Contest>> {
+fn contests_by_field(
+  club: Club,
+  grade: Grade,
+  order: [FieldId],
+  session: Session,
+) -> Map<FieldId, List<Contest>> {
+  proved require order.all_distinct(field => field)
+  claim if succeeds {
+    result.keys() == order
+      and every field in order { result.has(field) }
+      and every field, contests in result { are_for(contests, club, grade, :field(field), session) }
+  }
+
+  claim if succeeds {
+    every field in order {
+      every group in club.groups {
+        not contest.is_too_large(club, grade, group, :field(field), session)
+      }
+    }
+  }
+
+  claim if fails TooLarge(refusal) { refusal.is_true(club, grade, session) }
+
   // Each field looks only at its own section, since a session may have thousands.
   sections = session.pairs.group_by(pair => pair.section)
-  Map.of(fields.in_order(session.pairs), field => {
+  Map.of(order, field => {
     pairs = sections.get(field.section) else []
     section = Session { grade: session.grade, deals: session.deals, pairs }
+    proof contest.only_the_section_counts(club, grade, field, section, session)
     (field, hold_contests(club, grade, :field(field), section))
   })
 }
@@ -138,6 +210,13 @@ fn contests_by_field(club: Club, grade: Grade, session: Session) -> Map<FieldId,
 // Returns each group's contest from the top down, or no contests if the grade doesn't rank the
 // scope.
 fn hold_contests(club: Club, grade: Grade, scope: Scope, session: Session) -> List<Contest> {
+  claim if succeeds { are_for(result, club, grade, scope, session) }
+  claim succeeds
+    == every group in club.groups { not contest.is_too_large(club, grade, group, scope, session) }
+  claim if fails TooLarge(refusal) {
+    refusal.scope == scope and refusal.is_true(club, grade, session)
+  }
+
   if scope.rate(grade) is none { return [] }
   club.groups.map(group => Contest(club, grade, group, scope, session))
 }
@@ -164,10 +243,16 @@ fn repeated_name(pairs: [Pair]) -> Name? {
 fn award_pair(pair: Pair, in_field: [Contest], overall: [Contest]) -> Award {
   require in_field.size >= 1
   proved require every contest in in_field { contest.field.scores.has(pair.score) }
-  claim result.is_for(pair, in_field)
+  proved require overall.is_empty()
+    or (in_field.size <= overall.size
+      and every level in 0..in_field.size { overall[level].field.scores.has(pair.score) })
+  claim result.pair == pair and result.is_the_largest()
+  claim are_placings_in(result.placings, pair.score, in_field, overall)
 
   var placings = List<Placing>()
   for level, contest in in_field {
+    invariant are_placings_in(placings, pair.score, in_field[..level], overall)
+
     placings.push(contest.placing(pair.score))
     if overall.get(level) is some(wider) { placings.push(wider.placing(pair.score)) }
   }
@@ -187,33 +272,111 @@ pub spec fn Results.is_for(self, club: Club, session: Session) -> Bool {
   club.grade(session.grade) == @grade
     and @deals == session.deals
     and @deals_percent == club.deal_band(session.deals)?.percent
-    and @contests.size == club.groups.size
     and @awards.size == session.pairs.size
-    and every index, contest in @contests {
-      contest.is_for(club, @grade, club.groups[index], session)
+    and every contest in @contests {
+      any group in club.groups { contest.is_for(club, @grade, group, session) }
     }
-    and every index, pair in session.pairs {
-      @awards[index].is_for(pair, @contests[..pair.own_group(club) + 1])
-    }
-}
-
-// Whether this has the pair's placing in each contest, the largest award, and its source.
-spec fn Award.is_for(self, pair: Pair, contests: [Contest]) -> Bool {
-  @pair == pair
-    and @placings.size == contests.size
-    and every index, contest in contests {
-      contest.field.scores.has(pair.score) and @placings[index] == contest.placing(pair.score)
-    }
-    and every placing in @placings { placing.points() <= @points }
-    and any level in 0..@placings.size {
-      @is_first_paid_in(level)
-        and @won_in == if @points > 0 { some(contests[level].group) } else { none }
+    and every at, award in @awards {
+      award.pair == session.pairs[at] and award.is_for(club, @grade, @contests)
     }
 }
 
-// Whether the group at this level paid the pair its award, and each higher one paid it less.
-pub spec fn Award.is_first_paid_in(self, level: Int) -> Bool {
-  0 <= level < @placings.size
-    and @placings[level].points() == @points
-    and every higher in 0..level { @placings[higher].points() < @points }
+// Whether these are the contests of each field in turn, and then any overall ones.
+pub spec fn are_in_order(
+  contests: [Contest],
+  club: Club,
+  grade: Grade,
+  order: [FieldId],
+  session: Session,
+) -> Bool {
+  groups = club.groups.size
+  contests.size >= order.size * groups
+    and every turn, field in order {
+      are_for(contests[turn * groups..(turn + 1) * groups], club, grade, :field(field), session)
+    }
+    and are_for(contests[order.size * groups..], club, grade, :overall, session)
+}
+
+// Whether these are a scope's contests, from the top group down.
+spec fn are_for(
+  contests: [Contest],
+  club: Club,
+  grade: Grade,
+  scope: Scope,
+  session: Session,
+) -> Bool {
+  contests.size == (if scope.rate(grade) is none { 0 } else { club.groups.size })
+    and every level, contest in contests {
+      contest.scope == scope and contest.is_for(club, grade, club.groups[level], session)
+    }
+}
+
+// Whether these are a score's placings in each contest, with each overall one after the field's.
+spec fn are_placings_in(
+  placings: [Placing],
+  score: Score,
+  in_field: [Contest],
+  overall: [Contest],
+) -> Bool {
+  if overall.size == 0 {
+    placings.size == in_field.size
+      and every line, placing in placings { in_field[line].gives(score, placing) }
+  } else {
+    placings.size == 2 * in_field.size
+      and in_field.size <= overall.size
+      and every line, placing in placings {
+        if line % 2 == 0 {
+          in_field[line / 2].gives(score, placing)
+        } else {
+          overall[line / 2].gives(score, placing)
+        }
+      }
+  }
+}
+
+// Whether the pair is ranked where it should be, by these contests, and has the largest award.
+spec fn Award.is_for(self, club: Club, grade: Grade, contests: [Contest]) -> Bool {
+  @lists_its_rankings(club, grade)
+    and every placing in @placings {
+      any contest in contests { contest.gives(@pair.score, placing) }
+    }
+    and @is_the_largest()
+}
+
+// Whether the placings go from the top group to the pair's own, each in its field and any overall.
+spec fn Award.lists_its_rankings(self, club: Club, grade: Grade) -> Bool {
+  groups = @pair.own_group(club) + 1
+  if grade.overall_points_per_table is none {
+    @placings.size == groups and every line, placing in @placings {
+      placing.group == club.groups[line].name and placing.scope == :field(@pair.field())
+    }
+  } else {
+    @placings.size == 2 * groups and every line, placing in @placings {
+      placing.group == club.groups[line / 2].name
+        and if line % 2 == 0 {
+          placing.scope == :field(@pair.field())
+        } else {
+          placing.scope is :overall
+        }
+    }
+  }
+}
+
+// Whether the pair has the largest of its awards, and the first placing that paid it is the source.
+spec fn Award.is_the_largest(self) -> Bool {
+  every placing in @placings { placing.points() <= @points } and any line, source in @placings {
+    @is_first_paid_in(line)
+      and if @points > 0 {
+        @won_in == source.group and @won_scope == source.scope
+      } else {
+        @won_in is none and @won_scope is none
+      }
+  }
+}
+
+// Whether the placing at this index paid the pair its award, and each earlier one paid it less.
+pub spec fn Award.is_first_paid_in(self, line: Int) -> Bool {
+  0 <= line < @placings.size
+    and @placings[line].points() == @points
+    and every earlier in 0..line { @placings[earlier].points() < @points }
 }

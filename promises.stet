@@ -1,7 +1,25 @@
 // The rules in NOTES.md, proved from `Results.is_for`, which `award_session` claims of its answer.
-// In each, `at` is a pair's index in the session, and `level` is a group's index in the club.
+// In each, `at` is a pair's index in the session, and `placing` is a line of that pair's working.
 
 part of bridge_awards
+
+// Whether the pair's working has this placing, and it's in this one of the club's groups.
+pub spec fn Results.lists(self, at: Int, placing: Placing, club: Club, group: Group) -> Bool {
+  0 <= at < @awards.size
+    and @awards[at].placings.has(placing)
+    and club.groups.has(group)
+    and placing.group == group.name
+}
+
+// Who is ranked together, in the rules' own words and not the code's.
+pub spec fn is_ranked_in(pair: Pair, group: Group, scope: Scope) -> Bool {
+  counts_for_tables(pair, group, scope)
+    and if scope is :field(field) { pair.direction == field.direction }
+}
+
+pub spec fn counts_for_tables(pair: Pair, group: Group, scope: Scope) -> Bool {
+  pair.competes_in(group) and if scope is :field(field) { pair.section == field.section }
+}
 
 pub proof fn pairs_are_ranked_in_their_groups(
   results: Results,
@@ -9,27 +27,68 @@ pub proof fn pairs_are_ranked_in_their_groups(
   session: Session,
   at: Size,
   level: Size,
+  scope: Scope,
 ) {
   require results.is_for(club, session), at < session.pairs.size, level < club.groups.size
 
   spec pair = session.pairs[at]
   spec group = club.groups[level]
-  spec award = results.awards[at]
-  claim award.pair == pair and award.placings.size <= club.groups.size
-  claim (level < award.placings.size) == pair.competes_in(group)
-  claim if pair.competes_in(group) {
-    placing = award.placings[level]
-    placing.group == group.name
-      and placing.place
-        == 1 + session.pairs.count(other => other.competes_in(group) and other.score > pair.score)
-      and placing.sharing
-        == session.pairs.count(other => other.competes_in(group) and other.score == pair.score)
+  spec placings = results.awards[at].placings
+  claim results.awards[at].pair == pair
+  claim (any placing in placings { placing.group == group.name and placing.scope == scope })
+    == (is_ranked_in(pair, group, scope)
+      and (scope is :field(_) or results.grade.overall_points_per_table is not none))
+
+  // It has no other placings, and none twice.
+  claim every placing in placings {
+    any own in club.groups { own.name == placing.group }
+  }
+
+  claim every j in 0..placings.size {
+    every i in 0..j {
+      placings[i].group != placings[j].group or placings[i].scope != placings[j].scope
+    }
+  }
+
+  a_name_stands_for_one_group(club)
+  prove results.awards[at].lists_its_rankings(club, results.grade)
+  prove every line, placing in placings {
+    level_of(line, results.grade) <= pair.own_group(club)
+      and placing.group == club.groups[level_of(line, results.grade)].name
   }
 
   if pair.competes_in(group) {
-    find_placing(results, club, session, at, level)
-    contest.field_counts(results.contests[level], club, results.grade, group, session, pair.score)
+    if results.grade.overall_points_per_table is none {
+      prove placings[level].group == group.name
+    } else {
+      prove placings[2 * level].group == group.name
+        and placings[2 * level].scope == :field(pair.field())
+      prove placings[2 * level + 1].group == group.name
+        and placings[2 * level + 1].scope is :overall
+    }
   }
+}
+
+pub proof fn a_place_counts_the_better_scores(
+  results: Results,
+  club: Club,
+  session: Session,
+  at: Size,
+  group: Group,
+  placing: Placing,
+) {
+  require results.is_for(club, session), results.lists(at, placing, club, group)
+
+  spec score = session.pairs[at].score
+  claim placing.place
+    == 1 + session.pairs.count(
+      other => is_ranked_in(other, group, placing.scope) and other.score > score
+    )
+  claim placing.sharing == session.pairs.count(
+    other => is_ranked_in(other, group, placing.scope) and other.score == score
+  )
+
+  find_contest(results, club, session, at, group, placing)
 }
 
 pub proof fn a_pair_receives_its_largest_award(
@@ -56,12 +115,30 @@ pub proof fn the_source_is_the_highest_group_that_paid(
 
   spec award = results.awards[at]
   claim (award.won_in is none) == (award.points == 0)
-  claim (award.won_in == club.groups[level].name)
-    == (award.points > 0 and award.is_first_paid_in(level))
+  claim (award.won_scope is none) == (award.points == 0)
+  claim award.points == 0 or any source in award.placings {
+    award.won_in == source.group
+      and award.won_scope == source.scope
+      and source.points() == award.points
+  }
 
-  // A name stands for just one group.
-  prove every other, group in club.groups {
-    other == level or group.name != club.groups[level].name
+  // No higher group paid as much, and if the source is overall, nor did that group in the field.
+  claim if award.won_in == club.groups[level].name {
+    every placing in award.placings {
+      if placing.points() == award.points {
+        every higher in 0..level { placing.group != club.groups[higher].name }
+          and if award.won_in == placing.group and placing.scope is :field(_) {
+            award.won_scope == placing.scope
+          }
+      }
+    }
+  }
+
+  a_name_stands_for_one_group(club)
+  prove every line, placing in award.placings {
+    every index, group in club.groups {
+      (placing.group == group.name) == (index == level_of(line, results.grade))
+    }
   }
 }
 
@@ -71,13 +148,17 @@ pub proof fn tied_pairs_are_paid_alike(
   session: Session,
   at: Size,
   other: Size,
-  level: Size,
+  group: Group,
+  placing: Placing,
+  theirs: Placing,
 ) {
-  require results.is_for(club, session), level < club.groups.size
-  require at < session.pairs.size, session.pairs[at].competes_in(club.groups[level])
-  require other < session.pairs.size, session.pairs[other].competes_in(club.groups[level])
+  require results.is_for(club, session), placing.scope == theirs.scope
+  require results.lists(at, placing, club, group), results.lists(other, theirs, club, group)
   require session.pairs[at].score == session.pairs[other].score
-  claim results.awards[at].placings[level] == results.awards[other].placings[level]
+  claim placing == theirs
+
+  find_contest(results, club, session, at, group, placing)
+  find_contest(results, club, session, other, group, theirs)
 }
 
 pub proof fn a_small_group_gives_nothing(
@@ -85,12 +166,14 @@ pub proof fn a_small_group_gives_nothing(
   club: Club,
   session: Session,
   at: Size,
-  level: Size,
+  group: Group,
+  placing: Placing,
 ) {
-  require results.is_for(club, session), level < club.groups.size
-  require at < session.pairs.size, session.pairs[at].competes_in(club.groups[level])
-  require session.pairs.count(pair => pair.competes_in(club.groups[level])) < club.minimum_pairs
-  claim results.awards[at].placings[level].points() == 0
+  require results.is_for(club, session), results.lists(at, placing, club, group)
+  require session.pairs.count(pair => is_ranked_in(pair, group, placing.scope)) < club.minimum_pairs
+  claim placing.points() == 0
+
+  the_working_follows_the_tables(results, club, session, at, group, placing)
 }
 
 // README.md's steps 1 to 3, from the club's tables and the session to each figure of the working.
@@ -99,22 +182,27 @@ pub proof fn the_working_follows_the_tables(
   club: Club,
   session: Session,
   at: Size,
-  level: Size,
+  group: Group,
+  placing: Placing,
 ) {
-  require results.is_for(club, session), level < club.groups.size
-  require at < session.pairs.size, session.pairs[at].competes_in(club.groups[level])
+  require results.is_for(club, session), results.lists(at, placing, club, group)
 
-  spec group = club.groups[level]
-  spec pairs = session.pairs.count(pair => pair.competes_in(group))
-  spec placing = results.awards[at].placings[level]
+  spec pairs = session.pairs.count(pair => is_ranked_in(pair, group, placing.scope))
+  spec seated = session.pairs.count(pair => counts_for_tables(pair, group, placing.scope))
   claim (placing.prize is not none)
     == (pairs >= club.minimum_pairs and session.deals >= club.deals[0].from_deals)
   claim if placing.prize is some(prize) {
-    results.contests[level].payout is :pays(paid)
+    results.contest_of(placing) is some(held)
+      and held.payout is :pays(paid)
       and results.deals_percent is some(for_deals)
       and paid.deals_percent == for_deals
-      and paid.full_award.units
-        == results.grade.points_per_table.units * (pairs * 5) * for_deals.units
+      and (if placing.scope is :overall {
+        results.grade.overall_points_per_table == paid.points_per_table
+      } else {
+        results.grade.points_per_table == paid.points_per_table
+      })
+      and paid.half_tables == seated
+      and paid.full_award.units == paid.points_per_table.units * (seated * 5) * for_deals.units
       and club.place_row(pairs)?.percents == paid.percents
       and prize.percent.units == paid.pooled_percent(placing.place - 1, placing.sharing)
       and prize.uncapped.units == points.rounded_share(
@@ -131,15 +219,7 @@ pub proof fn the_working_follows_the_tables(
         or results.grade.cap == prize.points)
   }
 
-  find_placing(results, club, session, at, level)
-  contest.field_counts(
-    results.contests[level],
-    club,
-    results.grade,
-    group,
-    session,
-    session.pairs[at].score,
-  )
+  find_contest(results, club, session, at, group, placing)
 }
 
 pub proof fn no_group_pays_above_a_cap(
@@ -147,16 +227,14 @@ pub proof fn no_group_pays_above_a_cap(
   club: Club,
   session: Session,
   at: Size,
-  level: Size,
+  group: Group,
+  placing: Placing,
 ) {
-  require results.is_for(club, session), level < club.groups.size
-  require at < session.pairs.size, session.pairs[at].competes_in(club.groups[level])
+  require results.is_for(club, session), results.lists(at, placing, club, group)
+  claim if group.cap is some(cap) { placing.points() <= cap }
+  claim if results.grade.cap is some(cap) { placing.points() <= cap }
 
-  spec paid = results.awards[at].placings[level].points()
-  claim if club.groups[level].cap is some(cap) { paid <= cap }
-  claim if results.grade.cap is some(cap) { paid <= cap }
-
-  find_placing(results, club, session, at, level)
+  find_contest(results, club, session, at, group, placing)
 }
 
 // The harm that a director would hear about first: "We beat them, and they got more."
@@ -168,23 +246,80 @@ pub proof fn doing_better_never_costs_points(
   other: Size,
 ) {
   require results.is_for(club, session), at < session.pairs.size, other < session.pairs.size
+  require session.pairs[at].section == session.pairs[other].section
+  require session.pairs[at].direction == session.pairs[other].direction
   require session.pairs[at].score >= session.pairs[other].score
   require session.pairs[at].own_group(club) >= session.pairs[other].own_group(club)
   claim results.awards[at].points >= results.awards[other].points
 
   spec theirs = results.awards[other]
-  if theirs.placings.find_where(placing => placing.points() == theirs.points) is some(level) {
-    find_placing(results, club, session, at, level)
-    find_placing(results, club, session, other, level)
-    contest.better_score_wins_no_less(
-      results.contests[level],
-      session.pairs[at].score,
-      session.pairs[other].score,
-    )
+  if theirs.placings.find_where(placing => placing.points() == theirs.points) is some(line) {
+    spec group = club.groups[level_of(line, results.grade)]
+    find_contest(results, club, session, at, group, results.awards[at].placings[line])
+    find_contest(results, club, session, other, group, theirs.placings[line])
+    if results.contest_of(theirs.placings[line]) is some(held) {
+      contest.better_score_wins_no_less(held, session.pairs[at].score, session.pairs[other].score)
+    }
   }
 }
 
-// With the rule above, this says that being the newer players never costs a pair points.
+// And the next: "They corrected a score in the other direction, and it cost us our win."
+pub proof fn other_fields_change_nothing(
+  results: Results,
+  club: Club,
+  session: Session,
+  at: Size,
+  group: Group,
+  placing: Placing,
+  corrected: Session,
+  new_results: Results,
+  new_placing: Placing,
+) {
+  require results.is_for(club, session), results.lists(at, placing, club, group)
+  require new_results.is_for(club, corrected), new_results.lists(at, new_placing, club, group)
+  require placing.scope is :field(_), new_placing.scope == placing.scope
+  require corrected.grade == session.grade, corrected.deals == session.deals
+  require corrected.pairs.size == session.pairs.size,
+    every index, pair in session.pairs {
+      now = corrected.pairs[index]
+      now.section == pair.section
+        and now.direction == pair.direction
+        and now.experience == pair.experience
+        and (now.score == pair.score or placing.scope != :field(pair.field()))
+    }
+
+  claim new_placing == placing
+
+  find_contest(results, club, session, at, group, placing)
+  find_contest(new_results, club, corrected, at, group, new_placing)
+
+  spec scope = placing.scope
+  spec score = session.pairs[at].score
+  prove scope == :field(session.pairs[at].field())
+  prove corrected.pairs[at].score == score
+  count_alike(session.pairs, corrected.pairs, pair => is_ranked_in(pair, group, scope))
+  count_alike(session.pairs, corrected.pairs, pair => counts_for_tables(pair, group, scope))
+  count_alike(
+    session.pairs,
+    corrected.pairs,
+    pair => is_ranked_in(pair, group, scope) and pair.score > score,
+  )
+  count_alike(
+    session.pairs,
+    corrected.pairs,
+    pair => is_ranked_in(pair, group, scope) and pair.score == score,
+  )
+  if results.contest_of(placing) is some(held)
+      and new_results.contest_of(new_placing) is some(new_held) {
+    prove placing.place == new_placing.place and placing.sharing == new_placing.sharing
+    prove held.field.scores.count(other => other > score) == placing.place - 1
+    prove new_held.gives(score, new_placing)
+    prove new_held.field.scores.count(other => other > score) == new_placing.place - 1
+    contest.equal_counts_place_alike(held, new_held, score, placing)
+  }
+}
+
+// Being the newer players never costs a pair points, by this and `doing_better_never_costs_points`.
 pub proof fn less_experience_never_means_a_higher_group(club: Club, newer: Pair, older: Pair) {
   require every held in newer.experience {
     any more in older.experience { held <= more }
@@ -199,29 +334,209 @@ pub proof fn nothing_is_paid_past_the_last_paid_place(
   club: Club,
   session: Session,
   at: Size,
-  level: Size,
+  group: Group,
+  placing: Placing,
 ) {
-  require results.is_for(club, session), level < club.groups.size
-  require at < session.pairs.size, session.pairs[at].competes_in(club.groups[level])
+  require results.is_for(club, session), results.lists(at, placing, club, group)
 
-  spec pairs = session.pairs.count(pair => pair.competes_in(club.groups[level]))
-  spec placing = results.awards[at].placings[level]
+  spec pairs = session.pairs.count(pair => is_ranked_in(pair, group, placing.scope))
   claim if club.place_row(pairs) is some(row) and placing.place > row.percents.size {
     placing.points() == 0
   }
 
-  the_working_follows_the_tables(results, club, session, at, level)
-  if results.contests[level].payout is :pays(paid) and placing.place > paid.percents.size {
+  the_working_follows_the_tables(results, club, session, at, group, placing)
+  if results.contest_of(placing) is some(held)
+      and held.payout is :pays(paid)
+      and placing.place > paid.percents.size {
     purse.unpaid_places_pool_nothing(paid, placing.place - 1, placing.sharing)
   }
 }
 
-proof fn find_placing(results: Results, club: Club, session: Session, at: Size, level: Size) {
-  require results.is_for(club, session), level < club.groups.size
-  require at < session.pairs.size, session.pairs[at].competes_in(club.groups[level])
+// The index of the group that a line of a pair's working is about.
+spec fn level_of(line: Int, grade: Grade) -> Int {
+  if grade.overall_points_per_table is none { line } else { line / 2 }
+}
 
-  spec held = results.contests[level]
-  claim held.is_for(club, results.grade, club.groups[level], session)
-  claim held.field.scores.has(session.pairs[at].score) and level < results.awards[at].placings.size
-  claim results.awards[at].placings[level] == held.placing(session.pairs[at].score)
+// The contest that has a placing's group and scope.
+pub spec fn Results.contest_of(self, placing: Placing) -> Contest? {
+  index =
+    try @contests.find_where(held => held.group == placing.group and held.scope == placing.scope)
+  @contests[index]
+}
+
+proof fn find_contest(
+  results: Results,
+  club: Club,
+  session: Session,
+  at: Size,
+  group: Group,
+  placing: Placing,
+) {
+  require results.is_for(club, session), results.lists(at, placing, club, group)
+
+  spec score = session.pairs[at].score
+  spec scope = placing.scope
+  claim results.contest_of(placing) is some(held)
+    and held.gives(score, placing)
+    and held.payout.follows_tables(
+      club,
+      results.grade,
+      group,
+      scope,
+      session.pairs.count(pair => is_ranked_in(pair, group, scope)),
+      session.pairs.count(pair => counts_for_tables(pair, group, scope)),
+      session.deals,
+    )
+  claim placing.place
+    == 1 + session.pairs.count(pair => is_ranked_in(pair, group, scope) and pair.score > score)
+  claim placing.sharing
+    == session.pairs.count(pair => is_ranked_in(pair, group, scope) and pair.score == score)
+
+  a_name_stands_for_one_group(club)
+  prove every held in results.contests {
+    if held.group == group.name { held.is_for(club, results.grade, group, session) }
+  }
+
+  prove results.contest_of(placing) is not none
+  prove any giver in results.contests { giver.gives(score, placing) }
+  if results.contest_of(placing) is some(held) {
+    count_contest(held, club, results.grade, group, session, score)
+    prove every giver in results.contests {
+      if giver.gives(score, placing) { held.gives(score, placing) }
+    } by {
+      count_contest(giver, club, results.grade, group, session, score)
+      contest.equal_counts_place_alike(giver, held, score, placing)
+    }
+  }
+}
+
+proof fn pair_is_scored(
+  contests: [Contest],
+  club: Club,
+  grade: Grade,
+  scope: Scope,
+  session: Session,
+  pair: Pair,
+) {
+  require are_for(contests, club, grade, scope, session), session.pairs.has(pair), scope.ranks(pair)
+  claim every level, held in contests {
+    if level <= pair.own_group(club) { held.field.scores.has(pair.score) }
+  } by {
+    contest.entrants_are_scored(held, club, grade, club.groups[level], session, pair)
+  }
+}
+
+// Restates a contest's counts in the words of the rules above.
+proof fn count_contest(
+  held: Contest,
+  club: Club,
+  grade: Grade,
+  group: Group,
+  session: Session,
+  score: Score,
+) {
+  require held.is_for(club, grade, group, session)
+
+  spec pairs = session.pairs.count(pair => is_ranked_in(pair, group, held.scope))
+  spec seated = session.pairs.count(pair => counts_for_tables(pair, group, held.scope))
+  claim held.payout.follows_tables(club, grade, group, held.scope, pairs, seated, session.deals)
+  claim held.field.scores.count(other => other > score)
+    == session.pairs.count(pair => is_ranked_in(pair, group, held.scope) and pair.score > score)
+  claim held.field.scores.count(other => other == score)
+    == session.pairs.count(pair => is_ranked_in(pair, group, held.scope) and pair.score == score)
+
+  contest.field_counts(held, club, grade, group, session, score)
+  prove pairs == held.field.scores.size
+  prove seated == session.pairs.count(pair => held.scope.seats(pair) and pair.competes_in(group))
+}
+
+proof fn count_alike(these: [Pair], those: [Pair], counts: fn(Pair) -> Bool) {
+  require these.size == those.size, every at, pair in these { counts(pair) == counts(those[at]) }
+  claim these.count(counts) == those.count(counts)
+}
+
+// Any other field is empty, and so gives no awards.
+proof fn no_scope_is_too_large(club: Club, grade: Grade, order: [FieldId], session: Session) {
+  require every pair in session.pairs { order.has(pair.field()) }
+  require every group in club.groups {
+    not contest.is_too_large(club, grade, group, :overall, session)
+  }
+
+  require every field in order {
+    every group in club.groups {
+      not contest.is_too_large(club, grade, group, :field(field), session)
+    }
+  }
+
+  claim every group in club.groups {
+    every scope: Scope { not contest.is_too_large(club, grade, group, scope, session) }
+  } by {
+    if scope is :field(field) and not order.has(field) {
+      prove every pair in session.pairs { not scope.ranks(pair) }
+    }
+  }
+}
+
+proof fn joining_keeps_the_contests(
+  contests: [Contest],
+  by_field: [List<Contest>],
+  overall: [Contest],
+  club: Club,
+  grade: Grade,
+  order: [FieldId],
+  session: Session,
+) {
+  require contests == by_field.flat_map(in_field => in_field) + overall
+  require by_field.size == order.size, are_for(overall, club, grade, :overall, session)
+  require every turn, field in order {
+    are_for(by_field[turn], club, grade, :field(field), session)
+  }
+
+  claim are_in_order(contests, club, grade, order, session)
+  claim every held in contests {
+    any group in club.groups { held.is_for(club, grade, group, session) }
+  }
+
+  claim every in_field in by_field {
+    every held in in_field { contests.has(held) }
+  }
+
+  claim every held in overall { contests.has(held) }
+
+  blocks_keep_their_places(by_field, club.groups.size)
+}
+
+proof fn blocks_keep_their_places(blocks: [List<Contest>], size: Size) {
+  require every block in blocks { block.size == size }
+
+  spec joined = blocks.flat_map(block => block)
+  claim joined.size == blocks.size * size
+  claim every turn, block in blocks {
+    (turn + 1) * size <= joined.size and joined[turn * size..(turn + 1) * size] == block
+  }
+
+  if blocks.size > 0 { blocks_keep_their_places(blocks[..blocks.size - 1], size) }
+}
+
+proof fn placings_come_from_the_contests(
+  award: Award,
+  contests: [Contest],
+  in_field: [Contest],
+  overall: [Contest],
+  club: Club,
+  grade: Grade,
+  session: Session,
+) {
+  require are_for(in_field, club, grade, :field(award.pair.field()), session)
+  require are_for(overall, club, grade, :overall, session)
+  require every held in in_field { contests.has(held) },
+    every held in overall { contests.has(held) }
+  require are_placings_in(
+    award.placings,
+    award.pair.score,
+    in_field[..award.pair.own_group(club) + 1],
+    overall,
+  )
+  require award.is_the_largest()
+  claim award.is_for(club, grade, contests)
 }

@@ -107,3 +107,9 @@ pub fn Club.place_row(self, pairs: Int) -> PlaceRow? {
   if pairs < @minimum_pairs { return none }
   @places.last_where(row => row.from_pairs <= pairs)
 }
+
+pub proof fn a_name_stands_for_one_group(club: Club) {
+  claim every i, one in club.groups {
+    every j, another in club.groups { i == j or one.name != another.name }
+  }
+}

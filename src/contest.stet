@@ -8,7 +8,7 @@ import ./points { Points }
 import ./purse { Prize, Purse }
 import ./ranking { Field, Score }
 import ./scope { Scope }
-import ./session { Session }
+import ./session { FieldId, Pair, Session }
 
 pub data Contest { group: Name, scope: Scope, field: Field, payout: Payout }
 
@@ -99,6 +99,7 @@ pub fn Contest.placing(self, score: Score) -> Placing {
   proved require @field.scores.has(score)
   spec ahead = @field.scores.count(other => other > score)
   spec sharing = @field.scores.count(other => other == score)
+  claim result.group == @group and result.scope == @scope
   claim result.place == ahead + 1 and result.sharing == sharing
   claim result.points().units == if @payout is :pays(purse) { purse.due(ahead, sharing) } else { 0 }
   claim if @payout is :pays(purse) {
@@ -119,6 +120,16 @@ pub fn Contest.placing(self, score: Score) -> Placing {
 }
 
 pub fn Placing.points(self) -> Points { @prize?.points else 0 }
+
+pub spec fn Contest.gives(self, score: Score, placing: Placing) -> Bool {
+  @field.scores.has(score) and placing == @placing(score)
+}
+
+pub spec fn TooLarge.is_true(self, club: Club, grade: Grade, session: Session) -> Bool {
+  any group in club.groups {
+    group.name == @group and is_too_large(club, grade, group, @scope, session)
+  }
+}
 
 // Whether the group gives awards, and its full award is above 9,223,372,036.854775807 points.
 pub spec fn is_too_large(
@@ -148,7 +159,7 @@ pub spec fn Contest.is_for(self, club: Club, grade: Grade, group: Group, session
     )
 }
 
-spec fn Payout.follows_tables(
+pub spec fn Payout.follows_tables(
   self,
   club: Club,
   grade: Grade,
@@ -185,11 +196,69 @@ pub proof fn field_counts(
   require contest.is_for(club, grade, group, session)
 
   spec scores = contest.field.scores
-  claim scores.size == session.pairs.count(pair => pair.competes_in(group))
-  claim scores.count(other => other > score)
-    == session.pairs.count(pair => pair.competes_in(group) and pair.score > score)
-  claim scores.count(other => other == score)
-    == session.pairs.count(pair => pair.competes_in(group) and pair.score == score)
+  claim scores.size
+    == session.pairs.count(pair => contest.scope.ranks(pair) and pair.competes_in(group))
+  claim scores.count(other => other > score) == session.pairs.count(
+    pair => contest.scope.ranks(pair) and pair.competes_in(group) and pair.score > score
+  )
+  claim scores.count(other => other == score) == session.pairs.count(
+    pair => contest.scope.ranks(pair) and pair.competes_in(group) and pair.score == score
+  )
+}
+
+pub proof fn entrants_are_scored(
+  contest: Contest,
+  club: Club,
+  grade: Grade,
+  group: Group,
+  session: Session,
+  pair: Pair,
+) {
+  require contest.is_for(club, grade, group, session)
+  require session.pairs.has(pair), contest.scope.ranks(pair), pair.competes_in(group)
+  claim contest.field.scores.has(pair.score)
+}
+
+// A placing depends on the other scores only by how many are better, and how many are equal.
+pub proof fn equal_counts_place_alike(
+  one: Contest,
+  another: Contest,
+  score: Score,
+  placing: Placing,
+) {
+  require one.gives(score, placing)
+  require one.group == another.group, one.scope == another.scope, one.payout == another.payout
+  require one.field.scores.count(other => other > score)
+    == another.field.scores.count(other => other > score)
+  require one.field.scores.count(other => other == score)
+    == another.field.scores.count(other => other == score)
+  claim another.gives(score, placing)
+}
+
+// A field's contest comes out the same from its own section as from the whole session.
+pub proof fn only_the_section_counts(
+  club: Club,
+  grade: Grade,
+  field: FieldId,
+  section: Session,
+  whole: Session,
+) {
+  require section.deals == whole.deals
+  require section.pairs == whole.pairs.filter(pair => pair.section == field.section)
+
+  spec scope = Scope.field(field)
+  claim every group in club.groups {
+    is_too_large(club, grade, group, scope, section)
+      == is_too_large(club, grade, group, scope, whole)
+  }
+
+  claim every group in club.groups {
+    every contest: Contest {
+      if contest.scope == scope and contest.is_for(club, grade, group, section) {
+        contest.is_for(club, grade, group, whole)
+      }
+    }
+  }
 }
 
 pub proof fn better_score_wins_no_less(contest: Contest, high: Score, low: Score) {
