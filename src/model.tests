@@ -191,3 +191,18 @@ test "the order in which pairs are entered makes no difference" (draw: Draw) {
   expect bridge_awards.award_session(club, backward).awards.reversed()
     == bridge_awards.award_session(club, session).awards
 }
+
+test "no score in another field changes a pair's placings in its own" (draw: Draw) {
+  (club, session) = draw.inputs()
+  own = session.pairs.first()?.field() else return
+  pairs = session.pairs.map(pair => {
+    Pair { ..pair, score: if pair.field() == own { pair.score } else { 1 - pair.score } }
+  })
+
+  placings = [session, Session { ..session, pairs }].map(played => {
+    bridge_awards.award_session(club, played).awards
+      .flat_map(award => award.placings.filter(placing => placing.scope == :field(own)))
+  })
+
+  expect placings[0] == placings[1]
+}

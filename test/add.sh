@@ -32,14 +32,15 @@ diff "$library/example/report.txt" report
 # A caller can also build the input without JSON, read all of the working, and tell refusals apart.
 cat > src/main.tests <<'STET'
 import club/bridge_awards { Contest, DealBand, Grade, Group, Pair, PlaceRow, Placing, Prize, Purse }
-import club/bridge_awards { FieldId, Refusal, Results, TooLarge }
+import club/bridge_awards { Direction, FieldId, Refusal, Results, Scope, TooLarge }
 
-fn award(grade: Str, names: [Str]) -> Results {
+fn award(grade: Str, names: [Str], directions: [Direction] = []) -> Results {
   club = Club {
     groups: [Group { name: "Open", cap: 0.30 }],
     minimum_pairs: 2,
     grades: [
       Grade { name: "club", points_per_table: 0.5 },
+      Grade { name: "congress", points_per_table: 0.5, overall_points_per_table: 1 },
       Grade { name: "lavish", points_per_table: 90_000_000_000 },
     ],
     deals: [DealBand { from_deals: 18, percent: 80 }],
@@ -47,7 +48,12 @@ fn award(grade: Str, names: [Str]) -> Results {
     rounding: :down,
   }
 
-  pairs = names.map(name => Pair { name, score: 50, experience: [0, 12.5] })
+  var pairs = names.map(name => Pair { name, score: 50, experience: [0, 12.5] })
+  for at, direction in directions {
+    pairs[at].section = "Red"
+    pairs[at].direction = direction
+  }
+
   bridge_awards.award_session(club, Session { grade, deals: 18, pairs })
 }
 
@@ -71,9 +77,17 @@ test "the working can be read" {
     == [Placing { group: "Open", scope: :field(FieldId {}), place: 1, sharing: 2, prize }]
 }
 
+test "a placing's field and an award's source can be read" {
+  won = award("congress", ["x", "y"], [:north_south, :east_west]).awards[1]
+  own: Scope = :field(FieldId { section: "Red", direction: :east_west })
+  expect won.placings.map(placing => placing.scope) == [own, :overall]
+  expect won.won_in == "Open" and won.won_scope == :overall
+}
+
 test "each refusal can be told apart" {
   expect award("gala", ["x", "y"]) fails Refusal.unknown_grade("gala")
   expect award("club", ["x", "x"]) fails Refusal.repeated_pair("x")
+  expect award("club", ["x", "y"], [:east_west]) fails Refusal.missing_section("y")
   expect award("lavish", ["x", "y"]) fails TooLarge { group: "Open", scope: :field(_) }
 }
 STET
