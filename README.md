@@ -18,15 +18,43 @@ read, and 3 if the output was lost.
 
 ## How an award is reached
 
-Each group ranks its own pairs and those of every group below it, from the highest score down.
+A section without directions is one *field*, and a section with directions is two. If no pair names
+a section, the session is one section. In each field, each group ranks its own pairs and those of
+every group below it, from the highest score down. If the grade has an overall rate, each group also
+ranks the whole session as one field, at that rate.
 
 1. The group's *full award* is the grade's points per table, times the group's tables, times the
    percentage for the deals played. Two pairs make a table, and an odd pair makes half of one.
-2. Each place pays a percentage of that. Tied pairs share equally all the places that they occupy,
-   including any unpaid ones.
+   The tables are the whole section's, so both directions play for the same full award.
+2. Each place pays a percentage of that. The places that are paid, and the minimum size, go by the
+   group's pairs in the field. Tied pairs share equally all the places that they occupy, including
+   any unpaid ones.
 3. The share is rounded to hundredths, and held to the grade's cap and the group's. Nothing is
    rounded before this.
-4. The pair receives the largest of its awards.
+4. The pair receives the largest of its awards, from its field or overall. Among equal ones, the
+   source is the highest group, and within it the field before overall.
+
+## A night with two winners
+
+Enter both directions in one session, and give every pair its `direction`, as in
+[example/two_winners.json](example/two_winners.json):
+
+    {"name": "Chen & Diaz", "direction": "NS", "score": 62.50, "experience": [410.15, 95]},
+    {"name": "Gupta & Haas", "direction": "EW", "score": 58.33, "experience": [640, 512.08]},
+
+Its four NS pairs and three EW pairs make 3.5 tables, so each direction's winners receive 0.35.
+`tmp/bridge_awards example/club.json example/two_winners.json` lists them like this:
+
+    Chen & Diaz (group B, score 62.5): 0.35 from group A (NS)
+      A (NS): place 1, 100% of the full award comes to 0.35
+      B (NS): place 1, 100% of the full award comes to 0.20
+
+    Gupta & Haas (group A, score 58.33): 0.35 from group A (EW)
+      A (EW): place 1, 100% of the full award comes to 0.35
+
+For a larger event, also give every pair a `section`, and the grade an `overall_points_per_table`.
+The report then has labels such as `A (section Red, EW)` and `A (overall)`. It goes field by field,
+with sections in order of first appearance and NS before EW.
 
 ## The input
 
@@ -36,14 +64,21 @@ The club's tables, as in [example/club.json](example/club.json), whose numbers a
 |-|-|
 | `groups` | From the top down, each with a `name` and an optional `cap`. All but the first have an `under`, and are for pairs whose players each hold fewer lifetime points than that. |
 | `minimum_pairs` | A group gives no awards if fewer pairs than this compete in it. |
-| `grades` | Each with a `name`, `points_per_table` and an optional `cap`. |
+| `grades` | Each with a `name`, `points_per_table`, and optionally an `overall_points_per_table` and a `cap`. |
 | `deals` | In rising order. A session of `from_deals` or more pays `percent`. One that's too short for the first band gives no awards. |
 | `places` | In rising order, starting at or below `minimum_pairs`. A group of `from_pairs` or more pays `percents` to first, second and so on. None may be above 100, or above the one before it. |
 | `rounding` | `up`, `down` or `nearest`, which takes a half up. |
 
 The session, as in [example/session.json](example/session.json), has a `grade`, the number of
 `deals`, and `pairs`. Each pair has a `name` of its own, a `score`, and the `experience` of its two
-players, in lifetime points.
+players, in lifetime points. It may also have a `section`, and a `direction` of `"NS"` or `"EW"`.
+Either every pair has a section or none does. Within a section, either no pair has a direction, or
+every pair has one and both directions are used. `null` means that something is left out.
+
+**Spell each name the same way every time.** Names are compared exactly, so another spelling makes
+another pair or section, even if it differs only by a capital or a space. A pair in section `red`
+isn't ranked with those in `Red`, and a pair that's entered under two spellings is paid twice.
+A pair's name can't repeat anywhere in the session, even in another section.
 
 Scores and points per table may have four decimal places, and other points and percentages two.
 A number with more is refused, and so is an unknown field.
@@ -67,33 +102,43 @@ pub fn print_awards(club_json: [u8], session_json: [u8]) {
 }
 ```
 
+Each `Contest` and `Placing` has a `group` and a `scope`, which is `:overall` or
+`:field(FieldId { section, direction })`. An award's source is its `won_in` and `won_scope`. A
+contest's `Purse` has the rate and the tables that gave its full award, and `report.title` writes a
+group's name with its label.
+
 ## What's proved and what's tested
 
 These are proved of `award_session`, for every club and session. They're stated on that function
 and in promises.stet.
 
-- Every pair is listed once, and is ranked in just the groups that it qualifies for. Its place in
-  each is one more than the number of pairs there that scored better.
-- Its award in each group is what steps 1 to 3 above give, and is never above either cap.
-- The working is right too: the grade, the deals and their percentage, each group's full award and
-  places, and each pair's percentage and its share before the caps.
-- It receives the largest of its awards. The source that's named is the highest group that paid that
-  much, and none is named for 0.00.
-- Pairs that tie in a group receive identical awards there, in whole hundredths. Rounding moves a
+- Every pair is listed once. It's ranked once in each group that it qualifies for, in its own field
+  and any overall, and nowhere else. Its place in each such *ranking* is one more than the number of
+  pairs there that scored better.
+- Its award in each ranking is what steps 1 to 3 above give, and is never above either cap.
+- The working is right too: the grade, the deals and their percentage, each ranking's rate, tables,
+  full award and places, and each pair's percentage and its share before the caps.
+- Each field's groups are listed once, from the top down, and then any overall ones. The order of
+  the fields themselves is only tested.
+- A pair receives the largest of its awards. The source that's named is as step 4 says, and none is
+  named for 0.00.
+- No score in another field changes a pair's place or award in its own.
+- Pairs that tie in a ranking receive identical awards there, in whole hundredths. Rounding moves a
   share by less than a hundredth, and only as the club chose (src/points.stet).
-- A group pays nothing to a pair whose place is past the last in its row.
-- A group below the minimum size gives nothing, and its pairs are still ranked in higher groups.
-- A pair never receives less than one that scored no better and belongs to the same group or a
-  higher one, and less experience never puts a pair in a higher group.
-- A session is refused exactly when it has an unknown grade, a repeated name, or a group that gives
-  awards and whose full award is more than about 9.2 billion points. The reason given is true.
+- A ranking pays nothing to a pair whose place is past the last in its row.
+- A ranking below the minimum size gives nothing, and its pairs are still ranked in their others.
+- A pair never receives less than one in its field that scored no better and belongs to the same
+  group or a higher one, and less experience never puts a pair in a higher group.
+- A session is refused exactly when it has an unknown grade, a repeated name, sections or directions
+  that break the rules above (src/fields.stet), or a ranking that gives awards and whose full award
+  is more than about 9.2 billion points. The reason given is true.
 - It always ends, and never panics, given enough memory.
 
 Less is proved of the report and the command:
 
 - `report.text` never panics, given enough memory, even on results that a caller has built.
-- The report's sort keeps every pair, from the highest score down, with ties in the order given.
-  That the text follows this order is only tested.
+- The report's sort keeps every pair, and has each field's from the highest score down, with ties in
+  the order given. That it goes field by field, and that the text follows it, are only tested.
 - The report holds no ASCII control character but line breaks. That a name can't add a line break,
   or a Unicode control, is only tested.
 - When the command's `run` succeeds, it has printed exactly `report.text` of the library's answer
@@ -105,7 +150,8 @@ built.
 
 Reading the files, the report's words and figures, the error messages and the other exit codes are
 only tested. Besides fixed examples, the tests make up clubs of up to six groups and four grades,
-with fields of every size up to 120. On those they compare all of the library's answer with a slow
-model, and the whole report with another, and they put such clubs through the command as JSON. The
-report is also compared on fields of up to 2,001 pairs. One script runs the built command on 100,000
-pairs, and another adds the library to a new project and calls it from there.
+with sessions of every size up to 120, both as one field and divided into sections and directions.
+On those they compare all of the library's answer with a slow model, and the whole report with
+another, and they put such clubs through the command as JSON. The report is also compared on fields
+of up to 2,001 pairs. One script runs the built command on 100,000 pairs, in one field and in 4,000
+sections, and another adds the library to a new project and calls it from there.
