@@ -52,20 +52,12 @@ pub proof fn pairs_are_ranked_in_their_groups(
 
   a_name_stands_for_one_group(club)
   prove results.awards[at].lists_its_rankings(club, results.grade)
-  prove every line, placing in placings {
-    level_of(line, results.grade) <= pair.own_group(club)
-      and placing.group == club.groups[level_of(line, results.grade)].name
-  }
 
-  if pair.competes_in(group) {
-    if results.grade.overall_points_per_table is none {
-      prove placings[level].group == group.name
-    } else {
-      prove placings[2 * level].group == group.name
-        and placings[2 * level].scope == :field(pair.field())
-      prove placings[2 * level + 1].group == group.name
-        and placings[2 * level + 1].scope is :overall
-    }
+  // These are the two lines that the group has, if the pair is also ranked overall.
+  if pair.competes_in(group) and results.grade.overall_points_per_table is not none {
+    prove placings[2 * level].group == group.name
+      and placings[2 * level].scope == :field(pair.field())
+    prove placings[2 * level + 1].group == group.name and placings[2 * level + 1].scope is :overall
   }
 }
 
@@ -363,6 +355,8 @@ pub spec fn Results.contest_of(self, placing: Placing) -> Contest? {
     try @contests.find_where(held => held.group == placing.group and held.scope == placing.scope)
   @contests[index]
 }
+
+// What follows are steps toward the rules above, and toward the claims of `rank_session`.
 
 proof fn find_contest(
   results: Results,
