@@ -2,7 +2,10 @@
 
 ## Open questions about the spec
 
-None.
+- **Should a cap give way to a minimum award that's above it?** The ticket for the minimum doesn't
+  mention caps, and rule 5 says that no award is above one. So for now the cap wins. With a minimum
+  of 0.60, a group that's capped at 0.50 pays 0.50, and the working ends
+  `comes to 0.14, raised to 0.60, capped at 0.50`. Such a club isn't refused.
 
 ## Rules that must always hold
 
@@ -16,7 +19,7 @@ in one field or overall.
 3. Pairs that tie in a ranking receive identical awards there, in whole hundredths of a point.
 4. A ranking below the minimum size gives no awards, and its pairs still compete in their others.
 5. An award is what the club's tables say, rounded just once, and is never above the grade's cap
-   or that of the group that paid it.
+   or that of the group that paid it, even if the minimum award is.
 6. A pair never receives less than one in the same field that scored no better and is at least as
    experienced.
 7. The working that's listed for an award is the working that gave it.
@@ -24,6 +27,9 @@ in one field or overall.
    only some pairs, a direction on only some of a section's pairs, a section whose pairs all have
    the same direction, or a full award that's too large to hold, in a field or overall.
 9. No score in another field changes what a pair wins in its own.
+10. The minimum award never lowers an award, and never gives points for an unpaid place.
+11. A grade whose minimum award is left out, `null` or 0 has none, and its report shows no sign of
+    one.
 
 ## Other rules
 
@@ -32,14 +38,21 @@ in one field or overall.
 - A grade with an overall rate ranks the whole session at that rate, even if it has only one field.
 - A tie is within one ranking. Two pairs with the same score may end with different awards, if one
   of them wins more in another ranking.
-- Caps apply to each pair's award, after ties are shared, so several places may all receive the cap.
+- Caps apply to each pair's award, after ties are shared and any minimum award is applied, so
+  several places may all receive the cap.
 - A group's cap limits only what that group pays, and not what its pairs win in a higher group.
 - The more experienced player decides a pair's group.
 - A group's size includes the pairs from below, so one with no pairs of its own still gives awards.
 - The club chooses the rounding. Its tables may pay less for more deals, or for a larger field.
 - Scores tie only if they're exactly equal. There's no tie-break.
 - The number of deals is the session's, so a pair that sat out a round is paid like the rest.
-- A share that rounds to 0.00 gives nothing. There's no minimum award.
+- A paid place's rounded share is raised to the grade's minimum award, in each field and overall,
+  before the pair's largest award is chosen. Without a minimum, a share of 0.00 gives nothing.
+- A place is paid if its percentage is above 0, even if its share rounds to 0.00. A tie is paid if
+  any of its places is, and each of its pairs gets the whole minimum.
+- The minimum award isn't scaled by tables or deals. It doesn't apply in a ranking that has too few
+  pairs or deals, or whose full award is exactly 0. The report shows it in every other ranking, even
+  one whose row pays no places.
 - If a row pays more places than the group has pairs, the spare places go to nobody.
 - If several rankings pay a pair its largest award, the source is the highest group, and within it
   the field before overall.
@@ -48,8 +61,8 @@ in one field or overall.
   written, so another spelling makes another pair or section. A pair's name can't repeat anywhere
   in the session.
 - A score, an amount of points or a percentage may be in quotes, but a count may not. A `cap`,
-  `under`, `section`, `direction` or `overall_points_per_table` that's `null` is the same as one
-  that's left out.
+  `under`, `section`, `direction`, `overall_points_per_table` or `minimum_award` that's `null` is
+  the same as one that's left out.
 - A session with no pairs is valid. It has one empty field, and no awards.
 - The library returns pairs in the order that they were given. The report lists them field by field,
   with sections in order of first appearance and NS before EW. Within a field they go from the
