@@ -1,5 +1,5 @@
 import ./src/ranking { Score }
-import ./src/samples { pair, sample_club }
+import ./src/samples { club_with_minimum, pair, sample_club }
 
 fn club_night(take pairs: List<Pair>) -> Results {
   award_session(sample_club(), Session { grade: "club", deals: 24, pairs })
@@ -43,6 +43,17 @@ test "a group's cap doesn't limit what its pairs win in a higher group" {
     award_session(sample_club(), Session { grade: "championship", deals: 24, pairs }).awards[0]
   expect winner.placings.map(placing => placing.points()) == [1.50, 1.50, 0.50]
   expect winner.points == 1.50
+}
+
+test "the source is chosen from the raised amounts" {
+  // The fourth pair's shares are 0.16 for a tie in A, and 0.20 for a win in B.
+  scores: [Score; 8] = [70, 60, 60, 60, 30, 45, 40, 35]
+  pairs = List.filled_by(8, i => pair("pair {i}", scores[i], if 3 <= i < 7 { 200 } else { 900 }))
+  (minimum, points, source): (Points, Points, Name) =
+    each((0.19, 0.20, "B"), (0.20, 0.20, "A"), (0.25, 0.25, "A"))
+  award =
+    award_session(club_with_minimum(minimum), Session { grade: "club", deals: 24, pairs }).awards[3]
+  expect award.points == points and award.won_in == source
 }
 
 test "the results give the deals that were played, and their band's percentage" {

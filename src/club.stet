@@ -34,6 +34,7 @@ pub data Grade {
   points_per_table: PointsPerTable,
   overall_points_per_table: PointsPerTable? = none,  // Without this, nobody is ranked overall.
   cap: Points? = none,
+  minimum_award: Points? = none,  // What a paid place's share is raised to. 0 is the same as none.
 }
 
 pub type Grades = List<Grade> where are_distinct(it.map(grade => grade.name)), "can't repeat a name"

@@ -79,6 +79,12 @@ test "an overall rate is written like any other rate" {
     == "{field}: must have at most 4 digits after the point"
 }
 
+test "a minimum award is written like any other amount of points" {
+  (written, minimum): (Str, Points?) = each(("0.25", 0.25), (`"0.25"`, 0.25), ("null", none))
+  tables = club_json.replace("1.50", `1.50, "minimum_award": ` + written)
+  expect json.decode_strict<Club>(tables).grades[0].minimum_award == minimum
+}
+
 test "a count can't be in quotes" {
   expect complaint(`"minimum_pairs": 3`, `"minimum_pairs": "3"`)
     == "minimum_pairs: must be a whole number"

@@ -76,6 +76,12 @@ fn find_payout(
   full_award = points.full_award(rate, seated, band.percent)
     else fail TooLarge { group: group.name, scope }
   cap = lower_cap(grade.cap, group.cap)
+  minimum_award = if full_award == 0 or grade.minimum_award == 0 {
+    none
+  } else {
+    grade.minimum_award
+  }
+
   :pays(Purse {
     points_per_table: rate,
     half_tables: seated,
@@ -84,6 +90,7 @@ fn find_payout(
     percents: row.percents,
     rounding: club.rounding,
     cap,
+    minimum_award,
   })
 }
 
@@ -181,6 +188,11 @@ pub spec fn Payout.follows_tables(
       and purse.percents == row.percents
       and purse.rounding == club.rounding
       and purse.cap == lower_cap(grade.cap, group.cap)
+      and if purse.full_award > 0 and grade.minimum_award is some(least) and least > 0 {
+        purse.minimum_award == least
+      } else {
+        purse.minimum_award is none
+      }
   }
 }
 

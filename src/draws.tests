@@ -39,6 +39,7 @@ fn draw_club(edit rng: Rng) -> Club {
     points_per_table: draw_rate(edit rng),
     overall_points_per_table: if rng.chance(0.5) { draw_rate(edit rng) } else { none },
     cap: draw_cap(edit rng),
+    minimum_award: draw_minimum(edit rng),
   })
 
   deals = rising(edit rng, rng.between(1, 12), 4, 15)
@@ -61,6 +62,11 @@ fn draw_percents(edit rng: Rng) -> List<PlacePercent> {
 fn draw_cap(edit rng: Rng) -> Points? {
   if rng.chance(0.6) { return none }
   Points.units(amount(edit rng, one_of(edit rng, [1_50, 2000_00])))
+}
+
+fn draw_minimum(edit rng: Rng) -> Points? {
+  if rng.chance(0.4) { return none }
+  Points.units(amount(edit rng, one_of(edit rng, [10, 1_50, 2000_00])))
 }
 
 // Scores often tie, and the deals and the experience are often on a limit or next to one.

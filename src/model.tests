@@ -73,6 +73,7 @@ fn model_payout(club: Club, session: Session, group: Group, scope: Scope) -> Pay
   half_tables = session.pairs.count(pair => is_at_a_table(pair, group, scope))
   billionths =
     i128(1_000_000_000) * rate.units * half_tables * deals_percent.units / (1_0000 * 2 * 100_00)
+  has_minimum = (grade.minimum_award else 0) > 0 and billionths > 0
   :pays(Purse {
     points_per_table: rate,
     half_tables,
@@ -81,6 +82,7 @@ fn model_payout(club: Club, session: Session, group: Group, scope: Scope) -> Pay
     percents: club.places[club.places.count(row => pairs >= row.from_pairs) - 1].percents,
     rounding: club.rounding,
     cap: [grade.cap, group.cap].filter_map(cap => cap).min(),
+    minimum_award: if has_minimum { grade.minimum_award } else { none },
   })
 }
 
@@ -99,9 +101,15 @@ fn model_prize(purse: Purse, places: [Int]) -> Prize {
     :nearest => top % bottom * 2 >= bottom
   }
 
-  uncapped = Points.units(Int(top / bottom) + Int(goes_up))
+  var uncapped = Points.units(Int(top / bottom) + Int(goes_up)), raised_from: Points? = none
+  is_paid = places.any(place => place <= purse.percents.size and purse.percents[place - 1] > 0)
+  if is_paid and purse.minimum_award is some(least) and uncapped < least {
+    raised_from = uncapped
+    uncapped = least
+  }
+
   paid = if purse.cap is some(most) and uncapped > most { most } else { uncapped }
-  Prize { percent: Percent.units(pooled), uncapped, points: paid }
+  Prize { percent: Percent.units(pooled), uncapped, points: paid, raised_from }
 }
 
 data Ranking { group: Group, scope: Scope, scores: List<Score>, payout: Payout }
@@ -183,6 +191,17 @@ test "a field of each size matches the model, and those draws reach the hard cas
   expect placings.any(
     placing => placing.prize is some(prize) and prize.percent > 0 and prize.uncapped == 0
   )
+
+  raised = placings.filter(placing => placing.prize?.raised_from is not none)
+  expect raised.any(placing => placing.scope is :overall)
+  expect raised.any(placing => placing.sharing > 1)
+  expect raised.any(placing => placing.prize?.raised_from == 0)
+  expect raised.any(placing => placing.prize is some(prize) and prize.points < prize.uncapped)
+  expect all.any(results => results.grade.minimum_award == 0)
+  expect all.any(
+    results => (results.grade.minimum_award else 0) > 0
+      and results.contests.any(held => held.payout is :pays(purse) and purse.full_award == 0)
+  )
 }
 
 test "the order in which pairs are entered makes no difference" (draw: Draw) {
@@ -190,6 +209,19 @@ test "the order in which pairs are entered makes no difference" (draw: Draw) {
   backward = Session { ..session, pairs: session.pairs.reversed() }
   expect bridge_awards.award_session(club, backward).awards.reversed()
     == bridge_awards.award_session(club, session).awards
+}
+
+test "the minimum lowers no award, and gives nothing for an unpaid place" (draw: Draw) {
+  (club, session) = draw.inputs()
+  plain = Club { ..club, grades: club.grades.map(grade => Grade { ..grade, minimum_award: none }) }
+  without = bridge_awards.award_session(plain, session).awards
+  for at, award in bridge_awards.award_session(club, session).awards {
+    expect award.points >= without[at].points
+    for line, placing in award.placings {
+      expect placing.points() >= without[at].placings[line].points()
+      if (placing.prize?.percent else 0) == 0 { expect placing.points() == 0 }
+    }
+  }
 }
 
 test "no score in another field changes a pair's placings in its own" (draw: Draw) {

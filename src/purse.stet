@@ -1,4 +1,4 @@
-// What a group pays for each place, with ties shared and the cap applied.
+// What a group pays for each place, with ties shared, and the minimum and the cap applied.
 
 must only panic explicitly
 
@@ -14,13 +14,15 @@ pub data Purse {
   percents: PlacePercents,
   rounding: Rounding,
   cap: Points?,
+  minimum_award: Points? = none,  // This is none if the grade has none, or the full award is 0.
 }
 
 // What each pair receives for a place, or for a tie.
 pub data Prize {
   percent: Percent,  // The total for all the places that the tie occupies.
-  uncapped: Points,
+  uncapped: Points,  // The rounded share, or the minimum award if the share was raised to that.
   points: Points,
+  raised_from: Points? = none,  // The rounded share, if it was raised.
 }
 
 pub fn Purse.prize(self, standing: Standing) -> Prize {
@@ -33,15 +35,25 @@ pub fn Purse.prize(self, standing: Standing) -> Prize {
   end = min(standing.ahead + standing.sharing, @percents.size)
   percent = Percent.units(@percents[start..end].sum(place => place.units))
   proof places_add_up(self, standing.ahead, standing.ahead + standing.sharing)
-  uncapped = points.share(@full_award, percent, standing.sharing, @rounding)
-  Prize { percent, uncapped, points: if @cap is some(cap) { min(uncapped, cap) } else { uncapped } }
+  share = points.share(@full_award, percent, standing.sharing, @rounding)
+  uncapped = if percent > 0 and @minimum_award is some(least) { max(share, least) } else { share }
+
+  // The cap comes last, so that it holds even if the minimum is above it.
+  Prize {
+    percent,
+    uncapped,
+    points: if @cap is some(cap) { min(uncapped, cap) } else { uncapped },
+    raised_from: if share < uncapped { share } else { none },
+  }
 }
 
 // Whether each step of the working is right, for `sharing` tied pairs with `ahead` above them.
 pub spec fn Prize.is_for(self, purse: Purse, ahead: Int, sharing: Int) -> Bool {
+  share = points.rounded_share(purse.full_award.units, @percent.units, sharing, purse.rounding)
+  least = purse.least_for(@percent.units)
   @percent.units == purse.pooled_percent(ahead, sharing)
-    and @uncapped.units
-      == points.rounded_share(purse.full_award.units, @percent.units, sharing, purse.rounding)
+    and @uncapped.units == max(share, least)
+    and (if share < least { @raised_from?.units == share } else { @raised_from is none })
     and @points.units == purse.due(ahead, sharing)
 }
 
@@ -50,7 +62,13 @@ pub spec fn Prize.is_for(self, purse: Purse, ahead: Int, sharing: Int) -> Bool {
 pub spec fn Purse.due(self, ahead: Int, sharing: Int) -> Int {
   percent = @pooled_percent(ahead, sharing)
   share = points.rounded_share(@full_award.units, percent, sharing, @rounding)
-  if @cap is some(cap) { min(share, cap.units) } else { share }
+  raised = max(share, @least_for(percent))
+  if @cap is some(cap) { min(raised, cap.units) } else { raised }
+}
+
+// The hundredths that a share is raised to, if its places pay `percent` units between them.
+spec fn Purse.least_for(self, percent: Int) -> Int {
+  if percent > 0 and @minimum_award is some(least) { least.units } else { 0 }
 }
 
 // The total percentage, in units, for all the places that a tie occupies.

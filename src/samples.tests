@@ -35,6 +35,13 @@ pub fn club_with_overall(rate: PointsPerTable) -> Club {
   tables
 }
 
+// The example's club, with a minimum award on the club grade.
+pub fn club_with_minimum(minimum: Points) -> Club {
+  var tables = sample_club()
+  tables.grades[0].minimum_award = minimum
+  tables
+}
+
 pub fn the_seven() -> Session { read_session(session_json) }
 pub fn two_winners() -> Session { read_session(two_winners_json) }
 pub fn red_and_blue() -> Session { read_session(red_and_blue_json) }

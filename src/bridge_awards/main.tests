@@ -135,6 +135,26 @@ test "nulls, or an overall rate on another grade, leave the report as it was" wi
   })
 }
 
+test "a minimum of null or 0, or one on another grade, leaves the report as it was" with scenarios {
+  tables = each(
+    club_json.replace("1.50", `1.50, "minimum_award": null`),
+    club_json.replace("1.50", `1.50, "minimum_award": 0`),
+    club_json.replace("4.00", `4.00, "minimum_award": 0.25`),
+  )
+  with_tool(() => {
+    write_file("club.json", tables)
+    expect run_command("club.json session.json")
+      == CommandResult { stdout: expected_report.utf8_lossy() }
+  })
+}
+
+test "a minimum that's negative or isn't in whole hundredths is refused" with scenarios {
+  (written, reason): (Str, Str) =
+    each(("-0.01", "can't be negative"), ("0.255", "must have at most 2 digits after the point"))
+  message = "club.json: grades[0].minimum_award: {reason}"
+  with_tool(() => expect_refusal("1.50", `1.50, "minimum_award": ` + written, message))
+}
+
 test "a missing file or argument exits with 2" with scenarios {
   with_tool(() => {
     expect run_command("club.json x")
