@@ -83,11 +83,13 @@ fn purse_lines(purse: Purse) -> List<Text> {
   scale = "{rate} a table x {tables} x {shortest(purse.deals_percent.text())}% for the deals"
   places = purse.percents.map(percent => "{shortest(percent.text())}%")
   cap = if purse.cap is some(most) { ", and capped at {most}" } else { "" }
-  [
+  var lines: List<Text> = [
     "  Full award: {scale} = {shortest(purse.full_award.text())}",
     "  Places pay: {if places.is_empty() { "nothing" } else { places.join(", ") }}",
-    "  Awards are rounded {describe(purse.rounding)}{cap}",
   ]
+  if purse.minimum_award is some(least) { lines.push("  Minimum award: {least}") }
+  lines.push("  Awards are rounded {describe(purse.rounding)}{cap}")
+  lines
 }
 
 table describe(rounding: Rounding) -> Str {
@@ -123,7 +125,9 @@ fn working(placing: Placing) -> Text {
 
   sharing = if placing.sharing > 1 { " shared by {placing.sharing}" } else { "" }
   cap = if prize.points < prize.uncapped { ", capped at {prize.points}" } else { "" }
-  "{shortest(prize.percent.text())}% of the full award{sharing} comes to {prize.uncapped}{cap}"
+  share = prize.raised_from else prize.uncapped
+  raise = if prize.raised_from is none { "" } else { ", raised to {prize.uncapped}" }
+  "{shortest(prize.percent.text())}% of the full award{sharing} comes to {share}{raise}{cap}"
 }
 
 fn shortest(decimal: Str) -> Text { decimal.without_trailing_zeros() }

@@ -1,6 +1,7 @@
 import ./src/club { Club, Grade, Group, PlaceRow }
 import ./src/draws { Draw }
-import ./src/samples { club_with_overall, pair, red_and_blue, sample_club, the_seven, two_winners }
+import ./src/samples { club_with_minimum, club_with_overall, pair, red_and_blue, sample_club }
+import ./src/samples { the_seven, two_winners }
 import ./src/session { Pair, Session }
 
 fn report_for(club: Club, deals: Size = 18) -> Text {
@@ -252,6 +253,145 @@ test "a session with no pairs has one empty field, and any overall" {
     == "Grade: club\nDeals: 24\n" + blocks.join("")
 }
 
+test "small awards are raised to the minimum" {
+  report = text(bridge_awards.award_session(club_with_minimum(0.25), the_seven()))
+  expect winners(report) == [
+    "Chen & Diaz (group B, score 62.5): 0.35 from group A",
+    "Adams & Baker (group A, score 58.33): 0.25 from group A",
+    "Gupta & Haas (group A, score 58.33): 0.25 from group A",
+    "Ito & Jones (group C, score 52.08): 0.25 from group B",
+  ]
+  expect block(report, "Chen")
+    .ends_with("B: place 1, 100% of the full award comes to 0.20, raised to 0.25")
+  expect block(report, "Group B") == """
+    Group B: 4 pairs
+      Full award: 0.1 a table x 2 tables x 100% for the deals = 0.2
+      Places pay: 100%, 70%
+      Minimum award: 0.25
+      Awards are rounded to the nearest hundredth, and capped at 1.50
+    """
+  expect block(report, "Group C") == block(example_report(), "Group C")
+  expect block(report, "Ito") == """
+    Ito & Jones (group C, score 52.08): 0.25 from group B
+      A: place 4, unpaid
+      B: place 2, 70% of the full award comes to 0.14, raised to 0.25
+      C: place 1, but the group gives no awards
+    """
+}
+
+test "a share that's exactly the minimum isn't called raised" {
+  report = text(bridge_awards.award_session(club_with_minimum(0.21), the_seven()))
+  expect winners(report) == [
+    "Chen & Diaz (group B, score 62.5): 0.35 from group A",
+    "Adams & Baker (group A, score 58.33): 0.21 from group A",
+    "Gupta & Haas (group A, score 58.33): 0.21 from group A",
+    "Ito & Jones (group C, score 52.08): 0.21 from group B",
+  ]
+  for name in ["Adams", "Gupta"] { expect block(report, name) == block(example_report(), name) }
+}
+
+test "both pairs in a tie for the last paid place get the whole minimum" {
+  var session = the_seven()
+  session.pairs[5].score = 52.08
+  report = text(bridge_awards.award_session(club_with_minimum(0.10), session))
+  expect winners(report) == [
+    "Chen & Diaz (group B, score 62.5): 0.35 from group A",
+    "Adams & Baker (group A, score 58.33): 0.21 from group A",
+    "Gupta & Haas (group A, score 58.33): 0.21 from group A",
+    "Ito & Jones (group C, score 52.08): 0.10 from group B",
+    "Khan & López (group B, score 52.08): 0.10 from group B",
+  ]
+  line = "  B: tied for places 2-3, 70% of the full award shared by 2 comes to 0.07, raised to 0.10"
+  for name in ["Ito", "Khan"] { expect block(report, name).lines().has(line) }
+}
+
+test "the minimum applies in each field, and overall unless the full award there is 0" {
+  var club = club_with_minimum(0.30)
+  club.grades[0].overall_points_per_table = 0.10
+  report = text(bridge_awards.award_session(club, two_winners()))
+  expect winners(report) == [
+    "Chen & Diaz (group B, score 62.5): 0.35 from group A (NS)",
+    "Adams & Baker (group A, score 58.33): 0.30 from group A (NS)",
+    "Ito & Jones (group C, score 52.08): 0.30 from group B (overall)",
+    "Gupta & Haas (group A, score 58.33): 0.35 from group A (EW)",
+  ]
+  expect block(report, "Adams").lines()[1..] == [
+    "  A (NS): place 2, 70% of the full award comes to 0.25, raised to 0.30",
+    "  A (overall): tied for places 2-3, 120% of the full award shared by 2 comes to 0.21, raised to 0.30",
+  ]
+
+  club.grades[0].overall_points_per_table = 0
+  unrated = text(bridge_awards.award_session(club, two_winners()))
+  expect winners(unrated) == winners(report).filter(entry => not entry.starts_with("Ito"))
+  for group in ["A", "B", "C"] {
+    expect not block(unrated, "Group {group} (overall)").contains("Minimum award")
+  }
+}
+
+test "shares that round to nothing are raised" {
+  var club = club_with_minimum(0.05)
+  club.grades[0].points_per_table = 0.001
+  report = text(bridge_awards.award_session(club, the_seven()))
+  expect winners(report) == [
+    "Chen & Diaz (group B, score 62.5): 0.05 from group A",
+    "Adams & Baker (group A, score 58.33): 0.05 from group A",
+    "Gupta & Haas (group A, score 58.33): 0.05 from group A",
+    "Ito & Jones (group C, score 52.08): 0.05 from group B",
+  ]
+  paid = report.lines().filter(line => line.contains("comes to"))
+  expect paid.size == 5 and paid.all(line => line.ends_with("comes to 0.00, raised to 0.05"))
+}
+
+test "a short night pays the whole minimum, and one that's too short pays nothing" {
+  club = club_with_minimum(0.25)
+  short = text(bridge_awards.award_session(club, Session { ..the_seven(), deals: 12 }))
+  expect winners(short) == [
+    "Chen & Diaz (group B, score 62.5): 0.25 from group A",
+    "Adams & Baker (group A, score 58.33): 0.25 from group A",
+    "Gupta & Haas (group A, score 58.33): 0.25 from group A",
+    "Ito & Jones (group C, score 52.08): 0.25 from group B",
+  ]
+
+  too_short = text(bridge_awards.award_session(club, Session { ..the_seven(), deals: 11 }))
+  expect winners(too_short).is_empty() and not too_short.contains("Minimum award")
+}
+
+test "the working shows a cap that's below the minimum" {
+  var club = club_with_minimum(0.60)
+  club.groups[1].cap = 0.50
+  expect block(text(bridge_awards.award_session(club, the_seven())), "Ito") == """
+    Ito & Jones (group C, score 52.08): 0.50 from group B
+      A: place 4, unpaid
+      B: place 2, 70% of the full award comes to 0.14, raised to 0.60, capped at 0.50
+      C: place 1, but the group gives no awards
+    """
+}
+
+test "a ranking whose row pays no places shows the minimum, and gives it to nobody" {
+  report = report_for(Club {
+    ..club_with_minimum(0.25),
+    places: [PlaceRow { from_pairs: 1, percents: [] }],
+  })
+
+  expect report.contains("  Places pay: nothing\n  Minimum award: 0.25\n")
+  expect winners(report).is_empty()
+}
+
+fn example_report() -> Text {
+  text(bridge_awards.award_session(sample_club(), the_seven()))
+}
+
+// The group's block or the pair's entry that begins with `start`.
+fn block(report: Str, start: Str) -> Text {
+  report.split_text("\n\n").first_where(lines => lines.starts_with(start))
+    else panic("the report has it")
+}
+
+// The first line of each entry whose award isn't 0.00.
+fn winners(report: Str) -> List<Str> {
+  entries(report).filter(line => not line.ends_with(": 0.00"))
+}
+
 // The first line of each pair's entry.
 fn entries(report: Str) -> List<Str> { report.lines().filter(line => line.contains(", score ")) }
 
@@ -301,6 +441,9 @@ fn model_purse(purse: Purse, held: Contest, club: Club, results: Results) -> Tex
 
   if purse.percents.is_empty() { out += " nothing" }
 
+  least = results.grade.minimum_award?.units else 0
+  if least > 0 and purse.full_award > 0 { out += "\n  Minimum award: {hundredths(least)}" }
+
   out += "\n  Awards are rounded "
   out += if club.rounding is :nearest { "to the nearest hundredth" } else { club.rounding.name }
   if purse.cap is some(cap) { out += ", and capped at {hundredths(cap.units)}" }
@@ -317,7 +460,9 @@ fn model_placing(placing: Placing) -> Text {
 
   out += ", {figure(prize.percent.units, 2)}% of the full award"
   if is_tied { out += " shared by {placing.sharing}" }
-  out += " comes to {hundredths(prize.uncapped.units)}"
+  out += " comes to "
+  if prize.raised_from is some(share) { out += "{hundredths(share.units)}, raised to " }
+  out += hundredths(prize.uncapped.units)
   if prize.points != prize.uncapped { out += ", capped at {hundredths(prize.points.units)}" }
   out + "\n"
 }
