@@ -197,9 +197,26 @@ pub proof fn the_working_follows_the_tables(
       and paid.full_award.units == paid.points_per_table.units * (seated * 5) * for_deals.units
       and club.place_row(pairs)?.percents == paid.percents
       and prize.percent.units == paid.pooled_percent(placing.place - 1, placing.sharing)
-      and prize.uncapped.units == points.rounded_share(
+      and (prize.raised_from else prize.uncapped).units == points.rounded_share(
         paid.full_award.units, prize.percent.units, placing.sharing, club.rounding,
       )
+  }
+
+  // A share is raised just if it's for a paid place and is below a minimum that applies.
+  spec least = results.grade.minimum_award else 0
+  claim if placing.prize is some(prize) {
+    results.contest_of(placing) is some(held)
+      and held.payout is :pays(paid)
+      and (if least > 0 and paid.full_award > 0 {
+        paid.minimum_award == least
+      } else {
+        paid.minimum_award is none
+      })
+      and (prize.raised_from is not none)
+        == (paid.full_award > 0
+          and prize.percent > 0
+          and (prize.raised_from else prize.uncapped) < least)
+      and if prize.raised_from is not none { prize.uncapped == least }
   }
 
   // Only a cap can take anything off. That both caps hold is the next rule.
@@ -320,7 +337,8 @@ pub proof fn less_experience_never_means_a_higher_group(club: Club, newer: Pair,
   claim newer.own_group(club) >= older.own_group(club)
 }
 
-// Points are for finishing well, so rounding up can't give any to the rest of the field.
+// Points are for finishing well, so neither rounding up nor a minimum award can give any to the
+// rest of the field. A row's places may end with some at 0%.
 pub proof fn nothing_is_paid_past_the_last_paid_place(
   results: Results,
   club: Club,
@@ -332,16 +350,78 @@ pub proof fn nothing_is_paid_past_the_last_paid_place(
   require results.is_for(club, session), results.lists(at, placing, club, group)
 
   spec pairs = session.pairs.count(pair => is_ranked_in(pair, group, placing.scope))
-  claim if club.place_row(pairs) is some(row) and placing.place > row.percents.size {
+  claim if club.place_row(pairs) is some(row)
+      and (placing.place > row.percents.size or row.percents[placing.place - 1] == 0) {
     placing.points() == 0
   }
 
-  the_working_follows_the_tables(results, club, session, at, group, placing)
-  if results.contest_of(placing) is some(held)
-      and held.payout is :pays(paid)
-      and placing.place > paid.percents.size {
-    purse.unpaid_places_pool_nothing(paid, placing.place - 1, placing.sharing)
+  find_contest(results, club, session, at, group, placing)
+  if results.contest_of(placing) is some(held) and held.payout is :pays(paid) {
+    purse.a_tie_is_paid_if_its_first_place_is(paid, placing.place - 1, placing.sharing)
   }
+}
+
+// "You promised a minimum for placing, and we got less." Only a cap can be the reason.
+pub proof fn a_paid_place_receives_the_minimum(
+  results: Results,
+  club: Club,
+  session: Session,
+  at: Size,
+  group: Group,
+  placing: Placing,
+  place: Size,
+) {
+  require results.is_for(club, session), results.lists(at, placing, club, group)
+  require placing.place <= place < placing.place + placing.sharing
+  claim if results.grade.minimum_award is some(least)
+      and results.contest_of(placing) is some(held)
+      and held.payout is :pays(paid)
+      and paid.full_award > 0
+      and 1 <= place <= paid.percents.size
+      and paid.percents[place - 1] > 0 {
+    placing.points() >= least
+      or group.cap == placing.points()
+      or results.grade.cap == placing.points()
+  }
+
+  find_contest(results, club, session, at, group, placing)
+  if results.contest_of(placing) is some(held) and held.payout is :pays(paid) {
+    purse.a_tie_is_paid_if_its_first_place_is(paid, placing.place - 1, placing.sharing)
+  }
+}
+
+// "We'd have won more before the club brought in its minimum."
+pub proof fn the_minimum_never_lowers_an_award(
+  results: Results,
+  club: Club,
+  session: Session,
+  at: Size,
+  plain_club: Club,
+  plain: Results,
+) {
+  require results.is_for(club, session), plain.is_for(plain_club, session), at < session.pairs.size
+  require plain_club == Club { ..club, grades: plain_club.grades }
+  require plain.grade == Grade { ..results.grade, minimum_award: none }
+
+  spec placings = results.awards[at].placings
+  spec plain_placings = plain.awards[at].placings
+  claim placings.size == plain_placings.size
+  claim every line, placing in placings { placing.points() >= plain_placings[line].points() } by {
+    spec group = club.groups[level_of(line, results.grade)]
+    the_minimum_never_lowers_a_placing(
+      results,
+      club,
+      session,
+      at,
+      group,
+      placing,
+      plain_club,
+      plain,
+      plain_placings[line],
+    )
+  }
+
+  claim results.awards[at].points >= plain.awards[at].points
 }
 
 // The index of the group that a line of a pair's working is about.
@@ -402,6 +482,28 @@ proof fn find_contest(
       contest.equal_counts_place_alike(giver, held, score, placing)
     }
   }
+}
+
+proof fn the_minimum_never_lowers_a_placing(
+  results: Results,
+  club: Club,
+  session: Session,
+  at: Size,
+  group: Group,
+  placing: Placing,
+  plain_club: Club,
+  plain: Results,
+  plain_placing: Placing,
+) {
+  require results.is_for(club, session), results.lists(at, placing, club, group)
+  require plain.is_for(plain_club, session), plain.lists(at, plain_placing, plain_club, group)
+  require plain_club == Club { ..club, grades: plain_club.grades }
+  require plain.grade == Grade { ..results.grade, minimum_award: none }
+  require plain_placing.scope == placing.scope
+  claim placing.points() >= plain_placing.points()
+
+  find_contest(results, club, session, at, group, placing)
+  find_contest(plain, plain_club, session, at, group, plain_placing)
 }
 
 proof fn pair_is_scored(

@@ -93,9 +93,15 @@ proof fn places_add_up(purse: Purse, from: Int, to: Int) {
   if from < to { places_add_up(purse, from, to - 1) }
 }
 
-pub proof fn unpaid_places_pool_nothing(purse: Purse, ahead: Size, sharing: Size) {
-  require ahead >= purse.percents.size
-  claim purse.pooled_percent(ahead, sharing) == 0
+// No place pays more than the one before it, so if any of a tie's places is paid, its first is.
+pub proof fn a_tie_is_paid_if_its_first_place_is(purse: Purse, ahead: Size, sharing: Size) {
+  require sharing >= 1
+  claim if ahead < purse.percents.size and purse.percents[ahead] > 0 {
+    purse.pooled_percent(ahead, sharing) > 0
+  } else {
+    purse.pooled_percent(ahead, sharing) == 0
+      and every index in ahead..purse.percents.size { purse.percents[index] == 0 }
+  }
 }
 
 // However the ties fall, a higher place is never due less than a lower one.
