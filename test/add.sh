@@ -41,6 +41,7 @@ fn award(grade: Str, names: [Str], directions: [Direction] = []) -> Results {
     grades: [
       Grade { name: "club", points_per_table: 0.5 },
       Grade { name: "congress", points_per_table: 0.5, overall_points_per_table: 1 },
+      Grade { name: "short", points_per_table: 0.1, minimum_award: 0.25 },
       Grade { name: "lavish", points_per_table: 90_000_000_000 },
     ],
     deals: [DealBand { from_deals: 18, percent: 80 }],
@@ -75,6 +76,13 @@ test "the working can be read" {
   prize = Prize { percent: 170, uncapped: 0.34, points: 0.30 }
   expect results.awards[1].placings
     == [Placing { group: "Open", scope: :field(FieldId {}), place: 1, sharing: 2, prize }]
+}
+
+test "the minimum, and the share before it was raised, can be read" {
+  results = award("short", ["x", "y"])
+  expect results.contests[0].payout is :pays(purse) and purse.minimum_award == 0.25
+  expect results.awards[1].placings[0].prize
+    == Prize { percent: 170, raised_from: 0.06, uncapped: 0.25, points: 0.25 }
 }
 
 test "a placing's field and an award's source can be read" {

@@ -12,6 +12,7 @@ cat > club.json <<'JSON'
   "minimum_pairs": 3,
   "grades": [
     {"name": "worldwide", "points_per_table": 0.01},
+    {"name": "generous", "points_per_table": 0.01, "minimum_award": 150},
     {"name": "sectioned", "points_per_table": 0.10, "overall_points_per_table": 0.01}
   ],
   "deals": [{"from_deals": 24, "percent": 100}],
@@ -42,6 +43,19 @@ pair 99995 (group B, score 49997): 100.00 from group B
 TEXT
 grep ' from group ' report | diff expected -
 test "$(grep -c '^pair ' report)" = 100000
+
+# A minimum of 150 raises the tie for A's last paid place, and can't pass B's cap.
+sed 's/worldwide/generous/' session.json > generous.json
+"$PROGRAM" club.json generous.json > report
+
+cat > expected <<'TEXT'
+pair 99998 (group A, score 49999): 425.00 from group A
+pair 99999 (group B, score 49999): 425.00 from group A
+pair 99996 (group A, score 49998): 150.00 from group A
+pair 99997 (group B, score 49998): 150.00 from group A
+pair 99995 (group B, score 49997): 100.00 from group B
+TEXT
+grep ' from group ' report | diff expected -
 
 # 4,000 sections of 13 NS and 12 EW pairs, which are entered a seat at a time. No scores tie.
 awk 'BEGIN {
