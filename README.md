@@ -29,8 +29,8 @@ ranks the whole session as one field, at that rate.
 2. Each place pays a percentage of that. The places that are paid, and the minimum size, go by the
    group's pairs in the field. Tied pairs share equally all the places that they occupy, including
    any unpaid ones.
-3. The share is rounded to hundredths, and held to the grade's cap and the group's. Nothing is
-   rounded before this.
+3. The share is rounded to hundredths, raised to the grade's minimum award if that applies, and then
+   held to the grade's cap and the group's. Nothing is rounded before this.
 4. The pair receives the largest of its awards, from its field or overall. Among equal ones, the
    source is the highest group, and within it the field before overall.
 
@@ -56,6 +56,30 @@ For a larger event, also give every pair a `section`, and the grade an `overall_
 The report then has labels such as `A (section Red, EW)` and `A (overall)`. It goes field by field,
 with sections in order of first appearance and NS before EW.
 
+## A minimum award
+
+On a small or short night, a paid place can be worth very little. To promise a minimum for placing,
+give the grade a `minimum_award`, in points. Left out, `null` or 0, there's no minimum.
+
+    {"name": "club", "points_per_table": 0.10, "cap": 1.50, "minimum_award": 0.25},
+
+Each ranking where it applies then has the line `Minimum award: 0.25`, and Ito's entry reads:
+
+    Ito & Jones (group C, score 52.08): 0.25 from group B
+      A: place 4, unpaid
+      B: place 2, 70% of the full award comes to 0.14, raised to 0.25
+      C: place 1, but the group gives no awards
+
+- It's for every paid place, in every group, in each field and overall. A place is paid if its
+  percentage is above 0, even if its share rounds to 0.00.
+- A tie is paid if any place that it occupies is, and each of its pairs gets the whole minimum.
+- It isn't scaled by tables or deals. But it doesn't apply in a ranking with too few pairs or deals
+  to give awards, or whose full award is 0.
+- The pair's award and its source are chosen from the raised amounts.
+- **A cap still holds, even if it's below the minimum.** With a minimum of 0.60, a group that's
+  capped at 0.50 pays 0.50, and the line ends `raised to 0.60, capped at 0.50`. To pay the whole
+  minimum in every group, keep the grade's cap and each group's at or above it.
+
 ## The input
 
 The club's tables, as in [example/club.json](example/club.json), whose numbers are made up:
@@ -64,7 +88,7 @@ The club's tables, as in [example/club.json](example/club.json), whose numbers a
 |-|-|
 | `groups` | From the top down, each with a `name` and an optional `cap`. All but the first have an `under`, and are for pairs whose players each hold fewer lifetime points than that. |
 | `minimum_pairs` | A group gives no awards if fewer pairs than this compete in it. |
-| `grades` | Each with a `name`, `points_per_table`, and optionally an `overall_points_per_table` and a `cap`. |
+| `grades` | Each with a `name`, `points_per_table`, and optionally an `overall_points_per_table`, a `cap` and a `minimum_award`. |
 | `deals` | In rising order. A session of `from_deals` or more pays `percent`. One that's too short for the first band gives no awards. |
 | `places` | In rising order, starting at or below `minimum_pairs`. A group of `from_pairs` or more pays `percents` to first, second and so on. None may be above 100, or above the one before it. |
 | `rounding` | `up`, `down` or `nearest`, which takes a half up. |
@@ -107,6 +131,9 @@ Each `Contest` and `Placing` has a `group` and a `scope`, which is `:overall` or
 contest's `Purse` has the rate and the tables that gave its full award, and `report.title` writes a
 group's name with its label.
 
+A `Purse` has a `minimum_award` where one applies. If a share was raised to it, the `Prize` has that
+share in `raised_from`, and the minimum in `uncapped`, which is always the amount before the caps.
+
 ## What's proved and what's tested
 
 These are proved of `award_session`, for every club and session. They're stated on that function
@@ -117,7 +144,8 @@ and in promises.stet.
   pairs there that scored better.
 - Its award in each ranking is what steps 1 to 3 above give, and is never above either cap.
 - The working is right too: the grade, the deals and their percentage, each ranking's rate, tables,
-  full award and places, and each pair's percentage and its share before the caps.
+  full award, places and minimum award, and each pair's percentage and its share, both before the
+  minimum and before the caps.
 - Each field's groups are listed once, from the top down, and then any overall ones. The order of
   the fields themselves is only tested.
 - A pair receives the largest of its awards. The source that's named is as step 4 says, and none is
@@ -125,7 +153,10 @@ and in promises.stet.
 - No score in another field changes a pair's place or award in its own.
 - Pairs that tie in a ranking receive identical awards there, in whole hundredths. Rounding moves a
   share by less than a hundredth, and only as the club chose (src/points.stet).
-- A ranking pays nothing to a pair whose place is past the last in its row.
+- A ranking pays nothing to a pair whose place is at 0%, or past the last in its row.
+- Where a minimum award applies, a pair that has or shares a paid place wins at least that much
+  there, or else the cap. No pair wins less, in any ranking or in the end, than it would without the
+  minimum. If the grade has none, no share is raised.
 - A ranking below the minimum size gives nothing, and its pairs are still ranked in their others.
 - A pair never receives less than one in its field that scored no better and belongs to the same
   group or a higher one, and less experience never puts a pair in a higher group.
@@ -153,5 +184,6 @@ only tested. Besides fixed examples, the tests make up clubs of up to six groups
 with sessions of every size up to 120, both as one field and divided into sections and directions.
 On those they compare all of the library's answer with a slow model, and the whole report with
 another, and they put such clubs through the command as JSON. The report is also compared on fields
-of up to 2,001 pairs. One script runs the built command on 100,000 pairs, in one field and in 4,000
+of up to 2,001 pairs. That a grade without a minimum award leaves no sign of one in the report is
+among these tests. One script runs the built command on 100,000 pairs, in one field and in 4,000
 sections, and another adds the library to a new project and calls it from there.
