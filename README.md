@@ -136,13 +136,15 @@ share in `raised_from`, and the minimum in `uncapped`, which is always the amoun
 
 ## What's proved and what's tested
 
-These are proved of `award_session`, for every club and session. They're stated on that function
-and in promises.stet.
+These are proved of the data that `award_session` returns, for every club and session. A *ranking*
+is one group, in one field or overall. The claims are on that function and in promises.stet, and
+they take it on trust that Stet's own libraries work as described.
 
 - Every pair is listed once. It's ranked once in each group that it qualifies for, in its own field
-  and any overall, and nowhere else. Its place in each such *ranking* is one more than the number of
-  pairs there that scored better.
-- Its award in each ranking is what steps 1 to 3 above give, and is never above either cap.
+  and any overall, and nowhere else. Its place in a ranking is one more than the number of pairs
+  there that scored better.
+- Its award in each ranking is what steps 1 to 3 above give. It's never above the grade's cap, or
+  the cap of the group that pays it.
 - The working is right too: the grade, the deals and their percentage, each ranking's rate, tables,
   full award, places and minimum award, and each pair's percentage and its share, both before the
   minimum and before the caps.
@@ -151,33 +153,37 @@ and in promises.stet.
 - A pair receives the largest of its awards. The source that's named is as step 4 says, and none is
   named for 0.00.
 - No score in another field changes a pair's place or award in its own.
-- Pairs that tie in a ranking receive identical awards there, in whole hundredths. Rounding moves a
-  share by less than a hundredth, and only as the club chose (src/points.stet).
-- A ranking pays nothing to a pair whose place is at 0%, or past the last in its row.
+- Pairs that tie in a ranking receive identical awards there, in whole hundredths. One of them may
+  still win more in another ranking.
+- Rounding moves a share by less than a hundredth, and only as the club chose (src/points.stet).
+- A ranking pays nothing to a pair that neither has nor shares a paid place.
 - Where a minimum award applies, a pair that has or shares a paid place wins at least that much
-  there, or else the cap. No pair wins less, in any ranking or in the end, than it would without the
-  minimum. If the grade has none, no share is raised.
+  there, or the cap if that's lower. No pair wins less, in any ranking or in the end, than it would
+  without the minimum. If the grade has none, no share is raised.
 - A ranking below the minimum size gives nothing, and its pairs are still ranked in their others.
-- A pair never receives less than one in its field that scored no better and belongs to the same
-  group or a higher one, and less experience never puts a pair in a higher group.
-- A session is refused exactly when it has an unknown grade, a repeated name, sections or directions
-  that break the rules above (src/fields.stet), or a ranking that gives awards and whose full award
-  is more than about 9.2 billion points. The reason given is true.
-- It always ends, and never panics, given enough memory.
+- Take two pairs in one field. If the first scored at least as well, and is in the same group or a
+  less experienced one, it receives at least as much. Less experience never puts a pair in a higher
+  group.
+- A session is refused exactly when it has an unknown grade, a repeated pair's name, sections or
+  directions that break the rules above (src/fields.stet), or a ranking that gives awards and whose
+  full award is more than about 9.2 billion points. The reason given is true.
+- `award_session` always ends, and never crashes, given enough memory.
 
-Less is proved of the report and the command:
+**That the printed report shows those awards, and shows every pair, is only tested.** Just this much
+is proved of the report and the command:
 
-- `report.text` never panics, given enough memory, even on results that a caller has built.
-- The report's sort keeps every pair, and has each field's from the highest score down, with ties in
-  the order given. That it goes field by field, and that the text follows it, are only tested.
+- `report.text` never crashes, given enough memory, even on results that a caller has built.
+- Sorting the pairs for the report loses none, and puts each field's pairs from the highest score
+  down, with ties in the order given. That the report goes field by field, and prints the pairs as
+  they were sorted, is only tested.
 - The report holds no ASCII control character but line breaks. That a name can't add a line break,
   or a Unicode control, is only tested.
-- When the command's `run` succeeds, it has printed exactly `report.text` of the library's answer
-  for the club and session that it read. Once `run` is called, the exit code is 0 just if it
-  succeeds.
+- If the command is asked for a report and exits with 0, it has printed exactly `report.text` of the
+  library's answer for the club and session that it read.
 
-The rules for the club's tables and a session's fields are checked at run time, as they're read or
-built.
+The other rules under "The input", such as the order of the club's tables, are checked as each value
+is read or built. JSON that breaks one is refused. A program that builds such a value itself
+crashes at that line, so check a user's values first, or read them with `json.decode_strict`.
 
 Reading the files, the report's words and figures, the error messages and the other exit codes are
 only tested. Besides fixed examples, the tests make up clubs of up to six groups and four grades,
