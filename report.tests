@@ -1,7 +1,7 @@
 import ./src/club { Club, Grade, Group, PlaceRow }
 import ./src/draws { Draw }
 import ./src/samples { club_with_minimum, club_with_overall, pair, red_and_blue, sample_club }
-import ./src/samples { the_seven, two_winners }
+import ./src/samples { chen_apart, the_seven, two_winners, with_copy }
 import ./src/session { Pair, Session }
 
 fn report_for(club: Club, deals: Size = 18) -> Text {
@@ -375,6 +375,34 @@ test "a ranking whose row pays no places shows the minimum, and gives it to nobo
 
   expect report.contains("  Places pay: nothing\n  Minimum award: 0.25\n")
   expect winners(report).is_empty()
+}
+
+test "swapped partners or a dropped accent make another pair" {
+  swapped = with_copy(the_seven(), "Chen & Diaz", "Diaz & Chen")
+  expect winners(text(bridge_awards.award_session(sample_club(), swapped))) == [
+    "Chen & Diaz (group B, score 62.5): 0.34 from group A",
+    "Diaz & Chen (group B, score 62.5): 0.34 from group A",
+    "Adams & Baker (group A, score 58.33): 0.10 from group A",
+    "Gupta & Haas (group A, score 58.33): 0.10 from group A",
+  ]
+
+  unaccented = with_copy(the_seven(), "Khan & López", "Khan & Lopez")
+  expect winners(text(bridge_awards.award_session(sample_club(), unaccented))) == [
+    "Chen & Diaz (group B, score 62.5): 0.40 from group A",
+    "Adams & Baker (group A, score 58.33): 0.24 from group A",
+    "Gupta & Haas (group A, score 58.33): 0.24 from group A",
+    "Ito & Jones (group C, score 52.08): 0.18 from group B",
+  ]
+}
+
+test "a section that's spelled the same each time keeps its stray space" {
+  session = chen_apart(the_seven(), "Red ", "Red ")
+  expect winners(text(bridge_awards.award_session(sample_club(), session))) == [
+    "Chen & Diaz (group B, score 62.5): 0.35 from group A (section Red )",
+    "Adams & Baker (group A, score 58.33): 0.21 from group A (section Red )",
+    "Gupta & Haas (group A, score 58.33): 0.21 from group A (section Red )",
+    "Ito & Jones (group C, score 52.08): 0.14 from group B (section Red )",
+  ]
 }
 
 fn example_report() -> Text {

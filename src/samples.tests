@@ -46,6 +46,21 @@ pub fn the_seven() -> Session { read_session(session_json) }
 pub fn two_winners() -> Session { read_session(two_winners_json) }
 pub fn red_and_blue() -> Session { read_session(red_and_blue_json) }
 
+// Puts Chen in the section `chens`, and every other pair in `others`.
+pub fn chen_apart(session: Session, others: Name, chens: Name) -> Session {
+  pairs = session.pairs.map(entry => {
+    Pair { ..entry, section: if entry.name == "Chen & Diaz" { chens } else { others } }
+  })
+
+  Session { ..session, pairs }
+}
+
+// Enters the pair called `original` again, at the end, under `name`.
+pub fn with_copy(session: Session, original: Str, name: Name) -> Session {
+  entered = session.pairs.first_where(entry => entry.name == original) else panic("it played")
+  Session { ..session, pairs: session.pairs + [Pair { ..entered, name }] }
+}
+
 fn read_session(source: [u8]) -> Session {
   json.decode_strict<Session>(source) catch e { panic("the example can be read: {e}") }
 }

@@ -1,7 +1,8 @@
 // These tests run the real main on a simulated machine.
 import server/scenarios { CommandResult, run_command, start_command, write_file }
 import ../draws { Draw }
-import ../samples { club_json, red_and_blue_json, session_json, two_winners_json }
+import ../samples { chen_apart, club_json, red_and_blue_json, session_json, the_seven }
+import ../samples { two_winners, two_winners_json, with_copy }
 
 const expected_report: [u8] = embed "../../example/report.txt"
 
@@ -119,6 +120,53 @@ test "sections and directions that don't make whole fields are refused" with sce
 test "one direction alone is refused in a session without sections" with scenarios {
   message = "the session has no EW pairs: give it both directions, or neither"
   with_tool(() => expect_refusal("EW", "NS", message, two_winners_json))
+}
+
+fn expect_session_refused(session: Session, message: Str) {
+  with_tool(() => {
+    write_file("session.json", json.encode(session))
+    expect run_command("club.json session.json")
+      == CommandResult { exit_code: 1, stderr: "bridge_awards: {message}\n" }
+  })
+}
+
+const why_alike = "differ only in capitals, white space or how an accent is typed"
+
+// With two winners, Chen's section would also have no EW pairs.
+test "alike sections are refused, before any complaint about directions" with scenarios {
+  slip: Str = each("Red ", "red", "R ed")
+  expect_session_refused(
+    chen_apart(each(the_seven(), two_winners()), "Red", slip),
+    "the sections \"Red\" and \"{slip}\" {why_alike}: spell each section one way",
+  )
+}
+
+test "alike pairs are refused, in one section or two" with scenarios {
+  (name, slip): (Str, Str) = each(
+    ("Chen & Diaz", "Chen & Diaz "),
+    ("Chen & Diaz", "CHEN & DIAZ"),
+    ("Chen & Diaz", "Chen&Diaz"),
+    ("Chen & Diaz", "Chen\u{A0}& Diaz"),
+    ("Khan & López", "Khan & Lo\u{301}pez"),
+    ("Khan & López", "KHAN & LÓPEZ"),
+  )
+  var session = with_copy(the_seven(), name, slip)
+  if each(false, true) {
+    for at, edit pair in session.pairs {
+      pair.section = if at < 7 { "Red" } else { "Blue" }
+    }
+  }
+
+  message = "the pairs \"{name}\" and \"{slip}\" {why_alike}: enter each pair once"
+  expect_session_refused(session, message)
+}
+
+test "an exact repeat is called one, even after an alike name" with scenarios {
+  session = each(the_seven(), with_copy(the_seven(), "Chen & Diaz", "CHEN & DIAZ"))
+  expect_session_refused(
+    with_copy(session, "Chen & Diaz", "Chen & Diaz"),
+    `the pair "Chen & Diaz" is listed more than once`,
+  )
 }
 
 test "nulls, or an overall rate on another grade, leave the report as it was" with scenarios {
