@@ -9,6 +9,7 @@ must only panic explicitly
 import ./src/club { a_name_stands_for_one_group }
 import ./src/contest
 import ./src/fields
+import ./src/names
 import ./src/points
 import ./src/purse
 import ./src/ranking
@@ -85,6 +86,18 @@ pub fn award_session(club: Club, session: Session) -> Results fails Refusal | To
   claim if succeeds { result.is_for(club, session) }
   claim if succeeds {
     are_in_order(result.contests, club, result.grade, fields.in_order(session.pairs), session)
+  }
+
+  // No slip in spelling has a pair paid twice, or ranked apart from its section.
+  claim if succeeds {
+    every one in session.pairs {
+      every another in session.pairs {
+        not names.are_alike(one.name, another.name)
+          and if one.section is some(own) and another.section is some(theirs) {
+            not names.are_alike(own, theirs)
+          }
+      }
+    }
   }
 
   claim succeeds
