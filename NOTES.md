@@ -6,6 +6,10 @@
   mention caps, and rule 5 says that no award is above one. So for now the cap wins. With a minimum
   of 0.60, a group that's capped at 0.50 pays 0.50, and the working ends
   `comes to 0.14, raised to 0.60, capped at 0.50`. Such a club isn't refused.
+- **Should names be alike by a language's own capitals, or across an invisible character?** For now
+  capitals and white space are as Unicode defines them for every language. So `Weiß` is like `WEISS`,
+  and therefore like `Weiss`, and the ligature `ﬁ` is like `fi`. But Turkish `Yılmaz` isn't like
+  `YILMAZ`, and a zero-width space isn't white space, so it makes another name.
 
 ## Rules that must always hold
 
@@ -24,12 +28,16 @@ in one field or overall.
    experienced.
 7. The working that's listed for an award is the working that gave it.
 8. A session that can be read is refused only for an unknown grade, a repeated name, a section on
-   only some pairs, a direction on only some of a section's pairs, a section whose pairs all have
-   the same direction, or a full award that's too large to hold, in a field or overall.
+   only some pairs, alike pairs' names, alike sections' names, a direction on only some of a
+   section's pairs, a section whose pairs all have the same direction, or a full award that's too
+   large to hold, in a field or overall. The reason given is true.
 9. No score in another field changes what a pair wins in its own.
 10. The minimum award never lowers an award, and never gives points for an unpaid place.
 11. A grade whose minimum award is left out, `null` or 0 has none, and its report shows no sign of
     one.
+12. No awards are given for a session in which two pairs' names are alike, or two sections' names
+    are. Names are *alike* if they differ only in capitals, in white space anywhere, or in whether
+    an accented letter is one character or two. They're never merged or rewritten.
 
 ## Other rules
 
@@ -57,9 +65,10 @@ in one field or overall.
 - If several rankings pay a pair its largest award, the source is the highest group, and within it
   the field before overall.
 - A pair that takes its award from one ranking keeps its place in the others, so nobody moves up.
-- Names of pairs, sections, groups and grades can't be blank, and are compared exactly as they're
-  written, so another spelling makes another pair or section. A pair's name can't repeat anywhere
-  in the session.
+- Names of pairs, sections, groups and grades can't be blank. Groups' and grades' names are compared
+  exactly as they're written. A pair's name may be like a section's.
+- A session with several mistakes is refused for the first in rule 8's list. Alike names are quoted
+  in the order that they first appear.
 - A score, an amount of points or a percentage may be in quotes, but a count may not. A `cap`,
   `under`, `section`, `direction`, `overall_points_per_table` or `minimum_award` that's `null` is
   the same as one that's left out.

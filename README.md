@@ -99,10 +99,16 @@ players, in lifetime points. It may also have a `section`, and a `direction` of 
 Either every pair has a section or none does. Within a section, either no pair has a direction, or
 every pair has one and both directions are used. `null` means that something is left out.
 
-**Spell each name the same way every time.** Names are compared exactly, so another spelling makes
-another pair or section, even if it differs only by a capital or a space. A pair in section `red`
-isn't ranked with those in `Red`, and a pair that's entered under two spellings is paid twice.
-A pair's name can't repeat anywhere in the session, even in another section.
+**Spell each name the same way every time.** Two names are *alike* if they differ only in capitals,
+in white space anywhere, or in whether an accented letter is one character or two. A session is
+refused if two sections' names are alike, or if two pairs' names are alike or the same, even in
+different sections. The message quotes both spellings. Names are never merged or rewritten.
+
+**Any other difference still makes another pair or section,** such as swapped partners, a dropped
+accent or a zero-width space. A pair that's entered as both `Chen & Diaz` and `Diaz & Chen`, or as
+both `Khan & López` and `Khan & Lopez`, is paid twice. Capitals follow Unicode's general rules, so
+`ß` is like `SS` and `ss`, but Turkish `ı` isn't like `I`. Groups' and grades' names are compared
+exactly.
 
 Scores and points per table may have four decimal places, and other points and percentages two.
 A number with more is refused, and so is an unknown field.
@@ -164,9 +170,11 @@ they take it on trust that Stet's own libraries work as described.
 - Take two pairs in one field. If the first scored at least as well, and is in the same group or a
   less experienced one, it receives at least as much. Less experience never puts a pair in a higher
   group.
-- A session is refused exactly when it has an unknown grade, a repeated pair's name, sections or
-  directions that break the rules above (src/fields.stet), or a ranking that gives awards and whose
-  full award is more than about 9.2 billion points. The reason given is true.
+- A session is refused exactly when it has an unknown grade, a repeated pair's name, two alike
+  pairs' or sections' names, sections or directions that break the rules above (src/fields.stet), or
+  a ranking that gives awards and whose full award is more than about 9.2 billion points. The reason
+  given is true. The proof takes two spellings as alike if they have the same key (src/names.stet).
+  That the key ignores just capitals, white space and how an accent is typed is only tested.
 - `award_session` always ends, and never crashes, given enough memory.
 
 **That the printed report shows those awards, and shows every pair, is only tested.** Just this much

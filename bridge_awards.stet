@@ -77,6 +77,9 @@ pub type Refusal =
   | unknown_grade(Text)
   | repeated_pair(Name)
   | missing_section(Name)  // This pair has no section, though others have.
+  // These differ only in capitals, white space or how an accent is typed.
+  | alike_pairs(Name, Name)
+  | alike_sections(Name, Name)
   | missing_direction(Name)  // This pair has no direction, though others in its section have.
   | empty_direction(section: Name?, direction: Direction)  // The whole section sits the other way.
 
@@ -104,6 +107,8 @@ pub fn award_session(club: Club, session: Session) -> Results fails Refusal | To
     == (club.grade(session.grade) is some(grade)
       and repeated_name(session.pairs) is none
       and fields.missing_section(session.pairs) is none
+      and alike_pairs(session.pairs) is none
+      and alike_sections(session.pairs) is none
       and fields.missing_direction(session.pairs) is none
       and fields.empty_direction(session.pairs) is none
       and every group in club.groups {
@@ -120,6 +125,18 @@ pub fn award_session(club: Club, session: Session) -> Results fails Refusal | To
   }
 
   claim if fails Refusal(:missing_section(name)) { fields.missing_section(session.pairs) == name }
+  claim if fails Refusal(:alike_pairs(one, another)) {
+    names.are_alike(one, another)
+      and any pair in session.pairs { pair.name == one }
+      and any pair in session.pairs { pair.name == another }
+  }
+
+  claim if fails Refusal(:alike_sections(one, another)) {
+    names.are_alike(one, another)
+      and any pair in session.pairs { pair.section == one }
+      and any pair in session.pairs { pair.section == another }
+  }
+
   claim if fails Refusal(:missing_direction(name)) {
     fields.missing_direction(session.pairs) == name
   }
@@ -135,6 +152,10 @@ pub fn award_session(club: Club, session: Session) -> Results fails Refusal | To
   grade = club.grade(session.grade) else fail :unknown_grade(session.grade)
   if repeated_name(session.pairs) is some(name) { fail :repeated_pair(name) }
   if fields.missing_section(session.pairs) is some(name) { fail :missing_section(name) }
+  if alike_pairs(session.pairs) is some((one, another)) { fail :alike_pairs(one, another) }
+
+  // This comes before the directions, since a misspelled section often lacks one too.
+  if alike_sections(session.pairs) is some((one, another)) { fail :alike_sections(one, another) }
   if fields.missing_direction(session.pairs) is some(name) { fail :missing_direction(name) }
   if fields.empty_direction(session.pairs) is some((section, direction)) {
     fail :empty_direction(section, direction)
@@ -250,6 +271,31 @@ fn repeated_name(pairs: [Pair]) -> Name? {
   }
 
   none
+}
+
+fn alike_pairs(pairs: [Pair]) -> (Name, Name)? { names.find_alike(pairs.map(pair => pair.name)) }
+
+fn alike_sections(pairs: [Pair]) -> (Name, Name)? {
+  claim if result is some((one, another)) {
+    names.are_alike(one, another)
+      and any pair in pairs { pair.section == one }
+      and any pair in pairs { pair.section == another }
+  } else {
+    every one in pairs {
+      every another in pairs {
+        if one.section is some(own) and another.section is some(theirs) {
+          not names.are_alike(own, theirs)
+        }
+      }
+    }
+  }
+
+  sections = Set.of(pairs.filter_map(pair => pair.section)).keys()
+  prove every pair in pairs {
+    if pair.section is some(name) { sections.has(name) }
+  }
+
+  names.find_alike(sections)
 }
 
 // `in_field` goes down to the pair's own group. `overall` has every group, or none.

@@ -89,14 +89,18 @@ test "a session is refused for an unknown grade, a repeated pair or an enormous 
 
 fn in_section(section: Name, entry: Pair) -> Pair { Pair { ..entry, section } }
 
-test "each section is ranked apart, and another spelling makes another section" {
-  sections: List<Name> = ["Red", each("Blue", "red", "Red ")]
+test "each section is ranked apart, and a name that isn't alike makes another section" {
+  sections: List<Name> = ["Red", each("Blue", "Réd", "Red.")]
   results = club_night(List.filled_by(7, i => {
     in_section(sections[i % 2], pair("pair {i}", Score.units(-i), 900))
   }))
 
   expect paid(results) == [0.20, 0.15, 0.14, 0, 0, 0, 0]
   expect results.awards[1].won_scope == :field(FieldId { section: sections[1] })
+}
+
+test "a pair's name may be like a section's" {
+  expect club_night([in_section("Red", pair("red", 50, 0))]).awards.size == 1
 }
 
 test "if one pair has a section, they all need one" {

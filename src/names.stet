@@ -3,11 +3,34 @@
 must only panic explicitly
 
 import unicode
+import ./club { Name }
 
 // Whether the names differ, but only in capitals, in white space anywhere, or in whether an
 // accented letter is one character or two.
 pub spec fn are_alike(one: Str, another: Str) -> Bool {
   one != another and key(one) == key(another)
+}
+
+// Returns two of the names that are alike, in the order that they first appear.
+pub fn find_alike(names: [Name]) -> (Name, Name)? {
+  claim if result is some((one, another)) {
+    names.has(one) and names.has(another) and are_alike(one, another)
+  } else {
+    every one in names {
+      every another in names { not are_alike(one, another) }
+    }
+  }
+
+  var spellings = Map<Text, Name>()
+  for at, name in names {
+    invariant every earlier in names[..at] { spellings.get(key(earlier)) == earlier }
+    invariant every shared, first in spellings { names.has(first) and key(first) == shared }
+
+    first = spellings.get_or_insert(key(name), name)
+    if first != name { return (first, name) }
+  }
+
+  none
 }
 
 // The white space goes first, since it may stand between a letter and its accent.

@@ -1,8 +1,7 @@
 // Spells made-up names in many ways. Which are alike is known from how they were made, and not
 // from the library's key.
 import random { Rng }
-import ../bridge_awards
-import ./club { Name }
+import ../bridge_awards { Refusal }
 import ./samples { pair, sample_club }
 import ./session { Pair, Session }
 
@@ -74,11 +73,23 @@ test "a session is refused just if two pairs' or two sections' names are alike" 
   }
 
   session = Session { grade: "club", deals: 24, pairs }
-  results = bridge_awards.award_session(sample_club(), session) catch _ {
-    expect has_alike
+  results = bridge_awards.award_session(sample_club(), session) catch e {
+    (one, another) = match e {
+      Refusal(:alike_pairs(a, b)) if not are_sections => (a, b)
+      Refusal(:alike_sections(a, b)) if are_sections => (a, b)
+      else => panic("the session has nothing else wrong")
+    }
+
+    expect were_made_alike(spelled, one, another)
     return
   }
 
   expect not has_alike
   expect results.awards.map(award => award.pair) == pairs
+}
+
+test "capitals and white space are as Unicode defines them" {
+  expect find_alike(["Weiß", each("WEISS", "Weiss")]) is not none
+  expect find_alike(["Yılmaz", "YILMAZ"]) is none
+  expect find_alike(["Red", "Red\u{200B}"]) is none
 }

@@ -95,6 +95,7 @@ test "a placing's field and an award's source can be read" {
 test "each refusal can be told apart" {
   expect award("gala", ["x", "y"]) fails Refusal.unknown_grade("gala")
   expect award("club", ["x", "x"]) fails Refusal.repeated_pair("x")
+  expect award("club", ["x", "X"]) fails Refusal.alike_pairs("x", "X")
   expect award("club", ["x", "y"], [:east_west]) fails Refusal.missing_section("y")
   expect award("lavish", ["x", "y"]) fails TooLarge { group: "Open", scope: :field(_) }
 }

@@ -84,3 +84,11 @@ TEXT
 grep -E ' from group . \((section S0,|overall)' report | diff expected -
 test "$(grep -c ' from group ' report)" = 24000
 test "$(grep -c '^pair ' report)" = 100000
+
+# The last pair is renamed as the first, in capitals.
+sed 's/"pair 99999"/"PAIR 0"/' session.json > alike.json
+status=0
+timeout 10 "$PROGRAM" club.json alike.json > report 2> message || status=$?
+test "$status" = 1
+test ! -s report
+grep -q '^bridge_awards: the pairs "pair 0" and "PAIR 0" differ only ' message

@@ -59,10 +59,15 @@ fn run(options: Options) {
 }
 
 fn explain(refusal: Refusal) -> Text {
+  differ = "differ only in capitals, white space or how an accent is typed"
   match refusal {
     :unknown_grade(name) => "the club has no grade named \"{name}\""
     :repeated_pair(name) => "the pair \"{name}\" is listed more than once"
     :missing_section(name) => "the pair \"{name}\" needs a section, since other pairs have one"
+    :alike_pairs(one, another) =>
+      "the pairs \"{one}\" and \"{another}\" {differ}: enter each pair once"
+    :alike_sections(one, another) =>
+      "the sections \"{one}\" and \"{another}\" {differ}: spell each section one way"
     :missing_direction(name) =>
       "the pair \"{name}\" needs a direction, since other pairs in its section have one"
     :empty_direction(section, direction) => {
