@@ -1,5 +1,6 @@
 import ./src/club { Club, Grade, Group, PlaceRow }
 import ./src/draws { Draw }
+import ./src/ranking { Score }
 import ./src/samples { club_with_minimum, club_with_overall, pair, red_and_blue, sample_club }
 import ./src/samples { chen_apart, the_seven, two_winners, with_copy }
 import ./src/session { Pair, Session }
@@ -365,6 +366,32 @@ test "the working shows a cap that's below the minimum" {
       B: place 2, 70% of the full award comes to 0.14, raised to 0.60, capped at 0.50
       C: place 1, but the group gives no awards
     """
+}
+
+test "a minimum may equal its grade's cap" {
+  expect winners(text(bridge_awards.award_session(club_with_minimum(1.50), the_seven()))) == [
+    "Chen & Diaz (group B, score 62.5): 1.50 from group A",
+    "Adams & Baker (group A, score 58.33): 1.50 from group A",
+    "Gupta & Haas (group A, score 58.33): 1.50 from group A",
+    "Ito & Jones (group C, score 52.08): 1.50 from group B",
+  ]
+}
+
+test "a group's cap may be below the minimum, and then the cap wins" {
+  pairs = List.filled_by(
+    7,
+    i => pair("P{i + 1}", Score.units((60 - i) * 1_0000), if i < 4 { 200 } else { 10 }),
+  )
+  session = Session { grade: "club", deals: 24, pairs }
+  report = text(bridge_awards.award_session(club_with_minimum(0.60), session))
+  expect winners(report) == [
+    "P1 (group B, score 60): 0.60 from group A",
+    "P2 (group B, score 59): 0.60 from group A",
+    "P3 (group B, score 58): 0.60 from group A",
+    "P5 (group C, score 56): 0.50 from group C",
+  ]
+  expect block(report, "P5")
+    .ends_with("C: place 1, 100% of the full award comes to 0.15, raised to 0.60, capped at 0.50")
 }
 
 test "a ranking whose row pays no places shows the minimum, and gives it to nobody" {

@@ -203,6 +203,13 @@ test "a minimum that's negative or isn't in whole hundredths is refused" with sc
   with_tool(() => expect_refusal("1.50", `1.50, "minimum_award": ` + written, message))
 }
 
+test "a minimum above its grade's cap is refused, on any grade" with scenarios {
+  (cap, minimum, at): (Str, Str, Int) =
+    each(("1.50", "25", 0), ("1.50", "1.51", 0), ("4.00", "4.01", 1))
+  message = "club.json: grades[{at}]: minimum_award can't be above cap"
+  with_tool(() => expect_refusal(cap, "{cap}, \"minimum_award\": {minimum}", message))
+}
+
 test "a missing file or argument exits with 2" with scenarios {
   with_tool(() => {
     expect run_command("club.json x")
