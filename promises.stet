@@ -361,7 +361,7 @@ pub proof fn nothing_is_paid_past_the_last_paid_place(
   }
 }
 
-// "You promised a minimum for placing, and we got less." Only a cap can be the reason.
+// "You promised a minimum for placing, and we got less." Only a group's cap can be the reason.
 pub proof fn a_paid_place_receives_the_minimum(
   results: Results,
   club: Club,
@@ -379,9 +379,7 @@ pub proof fn a_paid_place_receives_the_minimum(
       and paid.full_award > 0
       and 1 <= place <= paid.percents.size
       and paid.percents[place - 1] > 0 {
-    placing.points() >= least
-      or group.cap == placing.points()
-      or results.grade.cap == placing.points()
+    placing.points() >= least or group.cap == placing.points()
   }
 
   find_contest(results, club, session, at, group, placing)
