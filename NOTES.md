@@ -2,10 +2,6 @@
 
 ## Open questions about the spec
 
-- **Should a cap give way to a minimum award that's above it?** The ticket for the minimum doesn't
-  mention caps, and rule 5 says that no award is above one. So for now the cap wins. With a minimum
-  of 0.60, a group that's capped at 0.50 pays 0.50, and the working ends
-  `comes to 0.14, raised to 0.60, capped at 0.50`. Such a club isn't refused.
 - **Should names be alike by a language's own capitals, or across an invisible character?** For now
   capitals and white space are as Unicode defines them for every language. So `Weiß` is like `WEISS`,
   and therefore like `Weiss`, and the ligature `ﬁ` is like `fi`. But Turkish `Yılmaz` isn't like
@@ -23,7 +19,7 @@ in one field or overall.
 3. Pairs that tie in a ranking receive identical awards there, in whole hundredths of a point.
 4. A ranking below the minimum size gives no awards, and its pairs still compete in their others.
 5. An award is what the club's tables say, rounded just once, and is never above the grade's cap
-   or that of the group that paid it, even if the minimum award is.
+   or that of the group that paid it, even if the minimum award is above the group's.
 6. A pair never receives less than one in the same field that scored no better and is at least as
    experienced.
 7. The working that's listed for an award is the working that gave it.
@@ -38,6 +34,8 @@ in one field or overall.
 12. No awards are given for a session in which two pairs' names are alike, or two sections' names
     are. Names are *alike* if they differ only in capitals, in white space anywhere, or in whether
     an accented letter is one character or two. They're never merged or rewritten.
+13. A grade's minimum award is never above its own cap. A club with such a grade is refused, even
+    if the session is of another grade.
 
 ## Other rules
 

@@ -76,9 +76,10 @@ Each ranking where it applies then has the line `Minimum award: 0.25`, and Ito's
 - It isn't scaled by tables or deals. But it doesn't apply in a ranking with too few pairs or deals
   to give awards, or whose full award is 0.
 - The pair's award and its source are chosen from the raised amounts.
-- **A cap still holds, even if it's below the minimum.** With a minimum of 0.60, a group that's
-  capped at 0.50 pays 0.50, and the line ends `raised to 0.60, capped at 0.50`. To pay the whole
-  minimum in every group, keep the grade's cap and each group's at or above it.
+- A club is refused if any grade's minimum is above that grade's own `cap`. It may equal it.
+- **A group's cap still holds, even if it's below the minimum.** With a minimum of 0.60, a group
+  that's capped at 0.50 pays 0.50, and the line ends `raised to 0.60, capped at 0.50`. To pay the
+  whole minimum in every group, keep each group's cap at or above it.
 
 ## The input
 
@@ -88,7 +89,7 @@ The club's tables, as in [example/club.json](example/club.json), whose numbers a
 |-|-|
 | `groups` | From the top down, each with a `name` and an optional `cap`. All but the first have an `under`, and are for pairs whose players each hold fewer lifetime points than that. |
 | `minimum_pairs` | A group gives no awards if fewer pairs than this compete in it. |
-| `grades` | Each with a `name`, `points_per_table`, and optionally an `overall_points_per_table`, a `cap` and a `minimum_award`. |
+| `grades` | Each with a `name`, `points_per_table`, and optionally an `overall_points_per_table`, a `cap` and a `minimum_award`, which can't be above that cap. |
 | `deals` | In rising order. A session of `from_deals` or more pays `percent`. One that's too short for the first band gives no awards. |
 | `places` | In rising order, starting at or below `minimum_pairs`. A group of `from_pairs` or more pays `percents` to first, second and so on. None may be above 100, or above the one before it. |
 | `rounding` | `up`, `down` or `nearest`, which takes a half up. |
@@ -164,8 +165,8 @@ they take it on trust that Stet's own libraries work as described.
 - Rounding moves a share by less than a hundredth, and only as the club chose (src/points.stet).
 - A ranking pays nothing to a pair that neither has nor shares a paid place.
 - Where a minimum award applies, a pair that has or shares a paid place wins at least that much
-  there, or the cap if that's lower. No pair wins less, in any ranking or in the end, than it would
-  without the minimum. If the grade has none, no share is raised.
+  there, or the group's cap if that's lower. No pair wins less, in any ranking or in the end, than
+  it would without the minimum. If the grade has none, no share is raised.
 - A ranking below the minimum size gives nothing, and its pairs are still ranked in their others.
 - Take two pairs in one field. If the first scored at least as well, and is in the same group or a
   less experienced one, it receives at least as much. Less experience never puts a pair in a higher

@@ -36,6 +36,8 @@ pub data Grade {
   cap: Points? = none,
   minimum_award: Points? = none,  // What a paid place's share is raised to. 0 is the same as none.
 }
+  where if minimum_award is some(least) and cap is some(most) { least <= most },
+    "minimum_award can't be above cap"
 
 pub type Grades = List<Grade> where are_distinct(it.map(grade => grade.name)), "can't repeat a name"
 

@@ -85,6 +85,18 @@ test "a minimum award is written like any other amount of points" {
   expect json.decode_strict<Club>(tables).grades[0].minimum_award == minimum
 }
 
+test "a minimum is refused just if it's above its own grade's cap" {
+  (cap, minimum, is_refused): (Str, Str, Bool) = each(
+    ("1.50", "1.50", false),
+    ("1.50", "1.51", true),
+    ("0.01", "0.02", true),
+    ("5.00", "4.50", false),  // This is above the other grade's cap, and group C's.
+    ("null", "1000000", false),
+  )
+  expect complaint("1.50", "{cap}, \"minimum_award\": {minimum}")
+    == if is_refused { "grades[0]: minimum_award can't be above cap" } else { "nothing" }
+}
+
 test "a count can't be in quotes" {
   expect complaint(`"minimum_pairs": 3`, `"minimum_pairs": "3"`)
     == "minimum_pairs: must be a whole number"

@@ -1,6 +1,6 @@
 // Makes up clubs and sessions for the generated tests. Every one of them can be awarded.
 import random { Rng }
-import ./club { Club, DealBand, Grade, Group, PlacePercent, PlaceRow }
+import ./club { Club, DealBand, Grade, Group, Name, PlacePercent, PlaceRow }
 import ./points { Percent, Points, PointsPerTable, Rounding }
 import ./ranking { Score }
 import ./session { Direction, Pair, Session }
@@ -34,20 +34,21 @@ fn draw_club(edit rng: Rng) -> Club {
     groups.push(Group { name: "U{limit}", under: Points.units(limit), cap: draw_cap(edit rng) })
   }
 
-  grades = List.filled_by(rng.between(1, 4), index => Grade {
-    name: "grade {index}",
-    points_per_table: draw_rate(edit rng),
-    overall_points_per_table: if rng.chance(0.5) { draw_rate(edit rng) } else { none },
-    cap: draw_cap(edit rng),
-    minimum_award: draw_minimum(edit rng),
-  })
-
+  grades = List.filled_by(rng.between(1, 4), index => draw_grade(edit rng, "grade {index}"))
   deals = rising(edit rng, rng.between(1, 12), 4, 15)
     .map(from_deals => DealBand { from_deals, percent: Percent.units(amount(edit rng, 200_00)) })
   minimum_pairs = rng.between(1, one_of(edit rng, [3, 6, 30]))
   places = rising(edit rng, rng.between(1, minimum_pairs), 6, one_of(edit rng, [6, 40]))
     .map(from_pairs => PlaceRow { from_pairs, percents: draw_percents(edit rng) })
   Club { groups, minimum_pairs, grades, deals, places, rounding: one_of(edit rng, Rounding.all) }
+}
+
+fn draw_grade(edit rng: Rng, name: Name) -> Grade {
+  points_per_table = draw_rate(edit rng)
+  overall_points_per_table = if rng.chance(0.5) { draw_rate(edit rng) } else { none }
+  cap = draw_cap(edit rng)
+  minimum_award = draw_minimum(edit rng).map(least => min(least, cap else least))
+  Grade { name, points_per_table, overall_points_per_table, cap, minimum_award }
 }
 
 fn draw_rate(edit rng: Rng) -> PointsPerTable {
