@@ -1,5 +1,5 @@
 import ./src/ranking { Score }
-import ./src/samples { club_with_minimum, pair, sample_club }
+import ./src/samples { club_with_minimum, pair, sample_club, the_seven }
 
 fn club_night(take pairs: List<Pair>) -> Results {
   award_session(sample_club(), Session { grade: "club", deals: 24, pairs })
@@ -43,6 +43,16 @@ test "a group's cap doesn't limit what its pairs win in a higher group" {
     award_session(sample_club(), Session { grade: "championship", deals: 24, pairs }).awards[0]
   expect winner.placings.map(placing => placing.points()) == [1.50, 1.50, 0.50]
   expect winner.points == 1.50
+}
+
+test "the smallest cap still pays each placed pair, and no cap cuts nothing" {
+  (cap, expected): (Points?, List<Points>) =
+    each((0.01, [0.01, 0.01, 0, 0.01, 0.01, 0, 0]), (none, [0.21, 0.35, 0, 0.21, 0.14, 0, 0]))
+  var tables = sample_club()
+  tables.grades[0].cap = cap
+  results = award_session(tables, the_seven())
+  expect paid(results) == expected
+  expect results.awards.filter_map(award => award.won_in) == ["A", "A", "A", "B"]
 }
 
 test "the source is chosen from the raised amounts" {

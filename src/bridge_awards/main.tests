@@ -210,6 +210,14 @@ test "a minimum above its grade's cap is refused, on any grade" with scenarios {
   with_tool(() => expect_refusal(cap, "{cap}, \"minimum_award\": {minimum}", message))
 }
 
+test "a cap of 0 is refused, on any grade or group" with scenarios {
+  (cap, owner): (Str, Str) =
+    each(("1.50", "grades[0]"), ("4.00", "grades[1]"), ("0.50", "groups[2]"))
+  zero: Str = each("0", "0.00", `"0"`)
+  message = "club.json: {owner}.cap: can't be 0: leave it out for no cap"
+  with_tool(() => expect_refusal(`"cap": ` + cap, `"cap": ` + zero, message))
+}
+
 test "a missing file or argument exits with 2" with scenarios {
   with_tool(() => {
     expect run_command("club.json x")
