@@ -246,6 +246,21 @@ pub proof fn no_group_pays_above_a_cap(
   find_contest(results, club, session, at, group, placing)
 }
 
+// "We placed, and our share came to something, but we got nothing."
+pub proof fn no_cap_takes_a_whole_award(
+  results: Results,
+  club: Club,
+  session: Session,
+  at: Size,
+  group: Group,
+  placing: Placing,
+) {
+  require results.is_for(club, session), results.lists(at, placing, club, group)
+  claim if placing.prize is some(prize) and prize.uncapped > 0 { placing.points() > 0 }
+
+  find_contest(results, club, session, at, group, placing)
+}
+
 // The harm that a director would hear about first: "We beat them, and they got more."
 pub proof fn doing_better_never_costs_points(
   results: Results,
