@@ -36,6 +36,7 @@ in one field or overall.
     an accented letter is one character or two. They're never merged or rewritten.
 13. A grade's minimum award is never above its own cap. A club with such a grade is refused, even
     if the session is of another grade.
+14. No cap takes the whole of an award. A club with a cap of 0, on any grade or group, is refused.
 
 ## Other rules
 

@@ -94,6 +94,8 @@ The club's tables, as in [example/club.json](example/club.json), whose numbers a
 | `places` | In rising order, starting at or below `minimum_pairs`. A group of `from_pairs` or more pays `percents` to first, second and so on. None may be above 100, or above the one before it. |
 | `rounding` | `up`, `down` or `nearest`, which takes a half up. |
 
+A `cap` of 0 is refused, on a group or a grade. For no cap, leave it out.
+
 The session, as in [example/session.json](example/session.json), has a `grade`, the number of
 `deals`, and `pairs`. Each pair has a `name` of its own, a `score`, and the `experience` of its two
 players, in lifetime points. It may also have a `section`, and a `direction` of `"NS"` or `"EW"`.
@@ -151,7 +153,7 @@ they take it on trust that Stet's own libraries work as described.
   and any overall, and nowhere else. Its place in a ranking is one more than the number of pairs
   there that scored better.
 - Its award in each ranking is what steps 1 to 3 above give. It's never above the grade's cap, or
-  the cap of the group that pays it.
+  the cap of the group that pays it, and no cap cuts it to 0.00.
 - The working is right too: the grade, the deals and their percentage, each ranking's rate, tables,
   full award, places and minimum award, and each pair's percentage and its share, both before the
   minimum and before the caps.

@@ -20,6 +20,7 @@ import ./src/session
 pub type Club = club.Club
 pub type Name = club.Name
 pub type Count = club.Count
+pub type Cap = club.Cap
 pub type Group = club.Group
 pub type Groups = club.Groups
 pub type Grade = club.Grade

@@ -19,8 +19,11 @@ pub Club is Json
 pub type Name = Text where not it.is_blank(), "can't be blank"
 pub type Count = Int where it >= 1, "must be at least 1"
 
+// A cap of 0 would pay nobody, and is easily written for no cap, since a minimum of 0 is none.
+pub type Cap = Points where it > 0, "can't be 0: leave it out for no cap"
+
 // An experience group, for pairs whose players each hold fewer lifetime points than `under`.
-pub data Group { name: Name, under: Points? = none, cap: Points? = none }
+pub data Group { name: Name, under: Points? = none, cap: Cap? = none }
 
 pub type Groups = List<Group>
   where it.size >= 1 and it[0].under is none, "must begin with the top group, which has no `under`",
@@ -33,7 +36,7 @@ pub data Grade {
   name: Name,
   points_per_table: PointsPerTable,
   overall_points_per_table: PointsPerTable? = none,  // Without this, nobody is ranked overall.
-  cap: Points? = none,
+  cap: Cap? = none,
   minimum_award: Points? = none,  // What a paid place's share is raised to. 0 is the same as none.
 }
   where if minimum_award is some(least) and cap is some(most) { least <= most },

@@ -62,7 +62,7 @@ fn draw_percents(edit rng: Rng) -> List<PlacePercent> {
 
 fn draw_cap(edit rng: Rng) -> Points? {
   if rng.chance(0.6) { return none }
-  Points.units(amount(edit rng, one_of(edit rng, [1_50, 2000_00])))
+  Points.units(max(amount(edit rng, one_of(edit rng, [1_50, 2000_00])), 1))
 }
 
 fn draw_minimum(edit rng: Rng) -> Points? {
