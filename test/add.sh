@@ -11,10 +11,14 @@ stet new . tool empty
 stet add "$library" club/bridge_awards
 cp "$library/example/club.json" "$library/example/session.json" src
 
+sed -n '/^```stet$/,/^```$/p' "$library/README.md" | grep -v '^```' > src/sample.stet
+
+# This prints the example's report, and then calls README.md's sample with and without slips.
 cat > src/main.stet <<'STET'
 import json
 import club/bridge_awards { Club, Session }
 import club/bridge_awards/report
+import ./sample { print_awards }
 
 const club_json: [u8] = embed "club.json"
 const session_json: [u8] = embed "session.json"
@@ -23,11 +27,31 @@ fn main() {
   club = json.decode_strict<Club>(club_json)
   session = json.decode_strict<Session>(session_json)
   Console.print(report.text(bridge_awards.award_session(club, session)).trim_end())
+
+  in_red = session_json.replace(`"score"`, `"section": "Red", "score"`)
+  print_awards(club_json, session_json)
+  print_awards(club_json, session_json.replace("Adams & Baker", "Chen & Diaz"))
+  print_awards(club_json, session_json.replace(`"club"`, `"Club"`))
+  print_awards(club_json, in_red.replace(`"Red", "score": 62.50`, `"red", "score": 62.50`))
+  print_awards(club_json.replace("0.10", "9000000000"), session_json)
 }
 STET
 
-stet run src/main.stet > report
-diff "$library/example/report.txt" report
+cat "$library/example/report.txt" - > expected <<'TEXT'
+Adams & Baker: 0.21
+Chen & Diaz: 0.35
+Evans & Fofana: 0.00
+Gupta & Haas: 0.21
+Ito & Jones: 0.14
+Khan & López: 0.00
+Meyer & Novak: 0.00
+the pair "Chen & Diaz" is listed more than once
+the club has no grade named "Club"
+the sections "Red" and "red" differ only in capitals, white space or how an accent is typed: spell each section one way
+the full award in group A is too large to work out
+TEXT
+stet run src/main.stet > printed
+diff expected printed
 
 # A caller can also build the input without JSON, read all of the working, and tell refusals apart.
 cat > src/main.tests <<'STET'
