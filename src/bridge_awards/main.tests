@@ -1,8 +1,9 @@
 // These tests run the real main on a simulated machine.
+import bridge_awards { Group, Name, Pair }
 import server/scenarios { CommandResult, run_command, start_command, write_file }
 import ../draws { Draw }
-import ../samples { chen_apart, club_json, red_and_blue_json, session_json, the_seven }
-import ../samples { two_winners, two_winners_json, with_copy }
+import ../samples { chen_apart, club_json, club_with_overall, pair, red_and_blue_json, sample_club }
+import ../samples { session_json, the_seven, two_winners, two_winners_json, with_copy }
 
 const expected_report: [u8] = embed "../../example/report.txt"
 
@@ -167,6 +168,45 @@ test "an exact repeat is called one, even after an alike name" with scenarios {
     with_copy(session, "Chen & Diaz", "Chen & Diaz"),
     `the pair "Chen & Diaz" is listed more than once`,
   )
+}
+
+// A club and a session for each way to be refused, whose message has this name in it.
+fn refused_inputs(name: Name) -> List<(Club, Session)> {
+  plain = pair(name, 50, 0)
+  seated = Pair { ..pair("{name} too", 50, 0), section: name, direction: :east_west }
+  mistakes: List<List<Pair>> = [
+    [plain, plain],
+    [plain, seated],
+    [plain, Pair { ..plain, name: "{name}\r" }],
+    [Pair { ..plain, section: "\t{name}" }, seated],
+    [Pair { ..plain, section: name }, seated],
+    [seated],
+  ]
+
+  lavish = Club { ..club_with_overall(9_000_000_000), groups: [Group { name }] }
+  mistakes.map(pairs => (sample_club(), Session { ..the_seven(), pairs }))
+    + [(sample_club(), Session { ..the_seven(), grade: "{name}?" }), (lavish, the_seven())]
+}
+
+fn expect_the_commands_words(name: Name) {
+  with_tool(() => {
+    for (club, session) in refused_inputs(name) {
+      var words = ""
+      _ = bridge_awards.award_session(club, session) catch e { words = "{e}" }
+      write_file("club.json", json.encode(club))
+      write_file("session.json", json.encode(session))
+      expect run_command("club.json session.json")
+        == CommandResult { exit_code: 1, stderr: "bridge_awards: {words}\n" }
+    }
+  })
+}
+
+test "a caller gets every refusal in the command's words" (name: Name) with scenarios {
+  expect_the_commands_words(name)
+}
+
+test "a caller's words escape what the command's do" with scenarios {
+  expect_the_commands_words("a\tb\n\u{1B}\u{7F}\u{85}\u{2028}\u{202E}\"\\é")
 }
 
 test "nulls, or an overall rate on another grade, leave the report as it was" with scenarios {
