@@ -37,6 +37,7 @@ in one field or overall.
 13. A grade's minimum award is never above its own cap. A club with such a grade is refused, even
     if the session is of another grade.
 14. No cap takes the whole of an award. A club with a cap of 0, on any grade or group, is refused.
+15. A calling program gets every refusal of a session both as data and in the command's own words.
 
 ## Other rules
 
@@ -68,6 +69,8 @@ in one field or overall.
   exactly as they're written. A pair's name may be like a section's.
 - A session with several mistakes is refused for the first in rule 8's list. Alike names are quoted
   in the order that they first appear.
+- A refusal's words show a control character in a name as `\xhh`, except for a tab. Its data has the
+  name as it was given.
 - A score, an amount of points or a percentage may be in quotes, but a count may not. A `cap`,
   `under`, `section`, `direction`, `overall_points_per_table` or `minimum_award` that's `null` is
   the same as one that's left out.

@@ -129,11 +129,19 @@ import club/bridge_awards { Club, Session }
 pub fn print_awards(club_json: [u8], session_json: [u8]) {
   club = json.decode_strict<Club>(club_json)
   session = json.decode_strict<Session>(session_json)
-  for award in bridge_awards.award_session(club, session).awards {
-    Console.print("{award.pair.name}: {award.points}")
+  results = bridge_awards.award_session(club, session) catch refusal {
+    Console.print("{refusal}")  // Such as: the pair "Chen & Diaz" is listed more than once
+    return
   }
+
+  for award in results.awards { Console.print("{award.pair.name}: {award.points}") }
 }
 ```
+
+`award_session` fails with a `Refusal`, or with `TooLarge` for a full award that's too large. Either
+one prints in the command's own words, which tell the director what to mend. Both are data too, so
+you can match a reason such as `Refusal(:alike_pairs(one, another))`. A mistake in the club's tables
+fails earlier, in `json.decode_strict`, with the field's `path` and a `reason`.
 
 Each `Contest` and `Placing` has a `group` and a `scope`, which is `:overall` or
 `:field(FieldId { section, direction })`. An award's source is its `won_in` and `won_scope`. A
@@ -203,4 +211,4 @@ On those they compare all of the library's answer with a slow model, and the who
 another, and they put such clubs through the command as JSON. The report is also compared on fields
 of up to 2,001 pairs. That a grade without a minimum award leaves no sign of one in the report is
 among these tests. One script runs the built command on 100,000 pairs, in one field and in 4,000
-sections, and another adds the library to a new project and calls it from there.
+sections, and another adds the library to a new project and runs the sample above there.

@@ -54,15 +54,7 @@ fn in_order(given: [Award]) -> List<Int> {
 }
 
 // A group's name with its label, such as "A (section Red, NS)" or "A (overall)".
-pub fn title(group: Str, scope: Scope) -> Text {
-  :field(field) = scope else return "{group} (overall)"
-  match (field.section, field.direction) {
-    (none, none) => group
-    (none, some(direction)) => "{group} ({direction})"
-    (some(section), none) => "{group} (section {section})"
-    (some(section), some(direction)) => "{group} (section {section}, {direction})"
-  }
-}
+pub fn title(group: Str, scope: Scope) -> Text { scope.title(group) }
 
 fn contest_lines(contest: Contest) -> List<Text> {
   pairs = contest.field.scores.size

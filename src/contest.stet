@@ -4,6 +4,7 @@
 must only panic explicitly
 
 import ./club { Club, Grade, Group, Name }
+import ./names
 import ./points { Points }
 import ./purse { Prize, Purse }
 import ./ranking { Field, Score }
@@ -25,6 +26,12 @@ pub data Placing {
 
 // The group's full award is more than an ExactPoints holds, which is about nine billion points.
 pub data TooLarge { group: Name, scope: Scope }
+
+pub TooLarge is Shown {
+  fn text(self) -> Text {
+    names.escaped("the full award in group {@scope.title(@group)} is too large to work out")
+  }
+}
 
 pub fn Contest.new(
   club: Club,

@@ -1,4 +1,5 @@
-// When two spellings of a pair's or a section's name are too close to have been meant as two names.
+// Names as people type them: which spellings are too close to tell apart, and how to show one
+// safely.
 
 must only panic explicitly
 
@@ -35,3 +36,18 @@ pub fn find_alike(names: [Name]) -> (Name, Name)? {
 
 // The white space goes first, since it may stand between a letter and its accent.
 fn key(name: Str) -> Text { unicode.name_key(unicode.words(name).join("")) }
+
+// Writes each control character but a tab as `\xhh`, as the command's errors do. A line break or an
+// escape in a name could otherwise garble the message that quotes it.
+pub fn escaped(message: Str) -> Text {
+  var out = ""
+  for char in message.chars {
+    if char.is_unsafe_to_print() and char != '\t' {
+      for byte in "{char}".bytes { out.add("\\x{byte.hex(2)}") }
+    } else {
+      out.push_char(char)
+    }
+  }
+
+  out
+}

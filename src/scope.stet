@@ -30,3 +30,14 @@ pub fn Scope.rate(self, grade: Grade) -> PointsPerTable? {
     :overall => grade.overall_points_per_table
   }
 }
+
+// A group's name with its label, as the report and the refusals write it.
+pub fn Scope.title(self, group: Str) -> Text {
+  :field(field) = self else return "{group} (overall)"
+  match (field.section, field.direction) {
+    (none, none) => group
+    (none, some(direction)) => "{group} ({direction})"
+    (some(section), none) => "{group} (section {section})"
+    (some(section), some(direction)) => "{group} (section {section}, {direction})"
+  }
+}

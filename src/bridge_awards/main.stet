@@ -4,7 +4,7 @@
 
 must only panic explicitly
 
-import bridge_awards { Club, Refusal, Session, TooLarge }
+import bridge_awards { Club, Session }
 import cli
 import io
 import json { Json }
@@ -45,35 +45,9 @@ fn run(options: Options) {
 
   club = read<Club>(options.club)
   session = read<Session>(options.session)
-  results = bridge_awards.award_session(club, session) catch e {
-    fail Failure.invalid(match e {
-      Refusal(refusal) => explain(refusal)
-      TooLarge { group, scope } =>
-        "the full award in group {report.title(group, scope)} is too large to work out"
-    })
-  }
-
+  results = bridge_awards.award_session(club, session) catch e { fail Failure.invalid("{e}") }
   io.write_stdout(report.text(results)) catch e {
     fail Failure.write_failed("the output is incomplete: {e.text()}")
-  }
-}
-
-fn explain(refusal: Refusal) -> Text {
-  differ = "differ only in capitals, white space or how an accent is typed"
-  match refusal {
-    :unknown_grade(name) => "the club has no grade named \"{name}\""
-    :repeated_pair(name) => "the pair \"{name}\" is listed more than once"
-    :missing_section(name) => "the pair \"{name}\" needs a section, since other pairs have one"
-    :alike_pairs(one, another) =>
-      "the pairs \"{one}\" and \"{another}\" {differ}: enter each pair once"
-    :alike_sections(one, another) =>
-      "the sections \"{one}\" and \"{another}\" {differ}: spell each section one way"
-    :missing_direction(name) =>
-      "the pair \"{name}\" needs a direction, since other pairs in its section have one"
-    :empty_direction(section, direction) => {
-      whole = if section is some(name) { "section \"{name}\"" } else { "the session" }
-      "{whole} has no {direction} pairs: give it both directions, or neither"
-    }
   }
 }
 
