@@ -21,7 +21,8 @@ read, and 3 if the output was lost.
 A section without directions is one *field*, and a section with directions is two. If no pair names
 a section, the session is one section. In each field, each group ranks its own pairs and those of
 every group below it, from the highest score down. If the grade has an overall rate, each group also
-ranks the whole session as one field, at that rate.
+ranks the whole session as one field, at that rate, so all of its scores have to be on
+[one scale](#overall-awards-need-one-scale).
 
 1. The group's *full award* is the grade's points per table, times the group's tables, times the
    percentage for the deals played. Two pairs make a table, and an odd pair makes half of one.
@@ -55,6 +56,21 @@ Its four NS pairs and three EW pairs make 3.5 tables, so each direction's winner
 For a larger event, also give every pair a `section`, and the grade an `overall_points_per_table`.
 The report then has labels such as `A (section Red, EW)` and `A (overall)`. It goes field by field,
 with sections in order of first appearance and NS before EW.
+
+## Overall awards need one scale
+
+**Put every section's and direction's scores on one scale, such as percentages.** The overall
+ranking compares scores as they're given. They don't show their scale, so nothing can warn you. Raw
+matchpoints grow with a section's size, and would send the overall awards to the larger section.
+
+Take the example club with an overall rate of 0.20, 24 deals, and every player on 600 points. Red's
+pairs score 36, 30, 24, 21, 18 and 15 out of 48. Blue's score 53, 51, 50, 49, 48, 48, 47, 46, 45 and
+43 out of 96. Red's winner did far better, but is only paid for it if the scores are percentages:
+
+| Scores entered as | Red's winner | Blue's winner |
+|-|-|-|
+| Raw matchpoints (wrong) | 36 receives 0.30, from its section | 53 receives 1.50, overall |
+| Percentages | 75.00 receives 1.50, overall | 55.21 receives 0.80, overall |
 
 ## A minimum award
 
@@ -101,6 +117,11 @@ The session, as in [example/session.json](example/session.json), has a `grade`, 
 players, in lifetime points. It may also have a `section`, and a `direction` of `"NS"` or `"EW"`.
 Either every pair has a section or none does. Within a section, either no pair has a direction, or
 every pair has one and both directions are used. `null` means that something is left out.
+
+A higher `score` is better, and scores are compared as they're given. **Put every section and
+direction on one scale, such as percentages.** In [the example above](#overall-awards-need-one-scale),
+winners on 36 out of 48 and 53 out of 96 receive 0.30 and 1.50 if they're entered as 36 and 53. As
+75.00 and 55.21, they rightly receive 1.50 and 0.80.
 
 **Spell each name the same way every time.** Two names are *alike* if they differ only in capitals,
 in white space anywhere, or in whether an accented letter is one character or two. A session is

@@ -242,6 +242,38 @@ test "sections with and without directions meet overall" {
   expect report.count("  A (overall): tied for places 1-3, ") == 3
 }
 
+// Returns the entries of the two sections' winners, in README.md's example of one scale.
+fn red_and_blue_winners(red: [Score], blue: [Score]) -> List<Text> {
+  var pairs = List<Pair>()
+  for at, score in red {
+    pairs.push(Pair { ..pair("R{at + 1}", score, 600), section: "Red" })
+  }
+
+  for at, score in blue {
+    pairs.push(Pair { ..pair("B{at + 1}", score, 600), section: "Blue" })
+  }
+
+  session = Session { grade: "club", deals: 24, pairs }
+  report = text(bridge_awards.award_session(club_with_overall(0.20), session))
+  [block(report, "R1 ").lines()[0], block(report, "B1 ").lines()[0]]
+}
+
+test "overall awards compare scores as they're given, whatever their scale" {
+  expect red_and_blue_winners([36, 30, 24, 21, 18, 15], [53, 51, 50, 49, 48, 48, 47, 46, 45, 43])
+    == [
+      "R1 (group A, score 36): 0.30 from group A (section Red)",
+      "B1 (group A, score 53): 1.50 from group A (overall)",
+    ]
+  expect red_and_blue_winners(
+    [75, 62.50, 50, 43.75, 37.50, 31.25],
+    [55.21, 53.13, 52.08, 51.04, 50, 50, 48.96, 47.92, 46.88, 44.79],
+  )
+    == [
+      "R1 (group A, score 75): 1.50 from group A (overall)",
+      "B1 (group A, score 55.21): 0.80 from group A (overall)",
+    ]
+}
+
 test "a session with no pairs has one empty field, and any overall" {
   nobody = Session { grade: "club", deals: 24, pairs: [] }
   (club, labels): (Club, List<Str>) =
