@@ -102,8 +102,8 @@ proof fn compare_with_one_place(total: Int, sharing: Int, alone: Int, rounding: 
   // The amounts at which rounding changes its answer keep their order when they're scaled.
   spec boundary = single * 100_000_000_000
   scaling_keeps_order(shared, single, sharing)
-  scaling_keeps_order(alone, boundary, sharing)
-  scaling_keeps_order(alone, boundary + 100_000_000_000, sharing)
-  scaling_keeps_order(alone, boundary - 100_000_000_000, sharing)
-  scaling_keeps_order(alone, boundary + 50_000_000_000, sharing)
+  scaling_keeps_order(alone, boundary, sharing)  // Where `down` begins, and `up` ends.
+  scaling_keeps_order(alone, boundary + 100_000_000_000, sharing)  // Where `down` ends.
+  scaling_keeps_order(alone, boundary - 100_000_000_000, sharing)  // Where `up` begins.
+  scaling_keeps_order(alone, boundary + 50_000_000_000, sharing)  // Where `nearest` ends.
 }
