@@ -3,9 +3,9 @@
 ## Open questions about the spec
 
 - **Should names be alike by a language's own capitals, or across an invisible character?** For now
-  capitals and white space are as Unicode defines them for every language. So `Weiß` is like `WEISS`,
-  and therefore like `Weiss`, and the ligature `ﬁ` is like `fi`. But Turkish `Yılmaz` isn't like
-  `YILMAZ`, and a zero-width space isn't white space, so it makes another name.
+  capitals and white space are as Unicode defines them for every language. So `Weiß` is like
+  `WEISS`, and therefore like `Weiss`, and the ligature `ﬁ` is like `fi`. But Turkish `Yılmaz` isn't
+  like `YILMAZ`, and a zero-width space isn't white space, so it makes another name.
 
 ## Rules that must always hold
 

@@ -119,7 +119,7 @@ Either every pair has a section or none does. Within a section, either no pair h
 every pair has one and both directions are used. `null` means that something is left out.
 
 A higher `score` is better, and scores are compared as they're given. **Put every section and
-direction on one scale, such as percentages.** In [the example above](#overall-awards-need-one-scale),
+direction on one scale, such as percentages.** In [the example](#overall-awards-need-one-scale),
 winners on 36 out of 48 and 53 out of 96 receive 0.30 and 1.50 if they're entered as 36 and 53. As
 75.00 and 55.21, they rightly receive 1.50 and 0.80.
 
@@ -162,7 +162,8 @@ pub fn print_awards(club_json: [u8], session_json: [u8]) {
 `award_session` fails with a `Refusal`, or with `TooLarge` for a full award that's too large. Either
 one prints in the command's own words, which tell the director what to mend. Both are data too, so
 you can match a reason such as `Refusal(:alike_pairs(one, another))`. A mistake in the club's tables
-fails earlier, in `json.decode_strict`, with the field's `path` and a `reason`.
+fails earlier, in `json.decode_strict`, with the field's `path` and a `reason`. A program that
+builds its own club has to keep the same rules, or it crashes at that line.
 
 Each `Contest` and `Placing` has a `group` and a `scope`, which is `:overall` or
 `:field(FieldId { section, direction })`. An award's source is its `won_in` and `won_scope`. A
