@@ -464,6 +464,45 @@ test "a section that's spelled the same each time keeps its stray space" {
   ]
 }
 
+test "a full award just within the limit is held to the cap in each direction" {
+  var club = sample_club()
+  club.grades[0].points_per_table = 2_000_000_000
+  expect winners(text(bridge_awards.award_session(club, two_winners()))) == [
+    "Chen & Diaz (group B, score 62.5): 1.50 from group A (NS)",
+    "Adams & Baker (group A, score 58.33): 1.50 from group A (NS)",
+    "Gupta & Haas (group A, score 58.33): 1.50 from group A (EW)",
+  ]
+}
+
+test "grades whose names differ only in capitals are two grades" {
+  var club = sample_club()
+  club.grades.push(Grade { name: "Club", points_per_table: 0.20 })
+  expect winners(text(bridge_awards.award_session(club, Session { ..the_seven(), grade: "Club" })))
+    == [
+      "Chen & Diaz (group B, score 62.5): 0.70 from group A",
+      "Adams & Baker (group A, score 58.33): 0.42 from group A",
+      "Gupta & Haas (group A, score 58.33): 0.42 from group A",
+      "Ito & Jones (group C, score 52.08): 0.28 from group B",
+    ]
+  expect text(bridge_awards.award_session(club, the_seven())) == example_report()
+}
+
+test "paid places beyond the last pair go to nobody" {
+  club = Club {
+    ..sample_club(),
+    places: [PlaceRow { from_pairs: 3, percents: [100, 70, 50, 35, 20] }],
+  }
+
+  pairs = [pair("Ann", 50, 0), pair("Bob", 50, 0), pair("Cy", 50, 0)]
+  report = text(bridge_awards.award_session(club, Session { grade: "club", deals: 24, pairs }))
+  for name in ["Ann", "Bob", "Cy"] {
+    expect block(report, name).lines()[..2] == [
+      "{name} (group C, score 50): 0.11 from group A",
+      "  A: tied for places 1-3, 220% of the full award shared by 3 comes to 0.11",
+    ]
+  }
+}
+
 fn example_report() -> Text {
   text(bridge_awards.award_session(sample_club(), the_seven()))
 }

@@ -170,6 +170,92 @@ test "an exact repeat is called one, even after an alike name" with scenarios {
   )
 }
 
+test "a session with several mistakes is refused for one at a time" with scenarios {
+  pairs: List<Pair> = [
+    Pair { ..pair("Ann", 50, 0), section: "Red", direction: :north_south },
+    Pair { ..pair("Di", 50, 0), section: "Red" },
+    Pair { ..pair("Cy", 50, 0), section: "red", direction: :north_south },
+    Pair { ..pair("ANN", 50, 0), section: "Red", direction: :north_south },
+    pair("Bob", 50, 0),
+    Pair { ..pair("Ann", 50, 0), section: "Red", direction: :north_south },
+  ]
+  (grade, entered, message): (Str, Size, Text) = each(
+    ("gala", 6, `the club has no grade named "gala"`),
+    ("club", 6, `the pair "Ann" is listed more than once`),
+    ("club", 5, `the pair "Bob" needs a section, since other pairs have one`),
+    ("club", 4, "the pairs \"Ann\" and \"ANN\" {why_alike}: enter each pair once"),
+    ("club", 3, "the sections \"Red\" and \"red\" {why_alike}: spell each section one way"),
+    ("club", 2, `the pair "Di" needs a direction, since other pairs in its section have one`),
+    ("club", 1, `section "Red" has no EW pairs: give it both directions, or neither`),
+  )
+  expect_session_refused(Session { grade, deals: 24, pairs: pairs[..entered] }, message)
+}
+
+test "the first spelling that's like an earlier one is quoted, after that one" with scenarios {
+  (names, quoted): (List<Name>, Str) = each(
+    (["ann", "Ann", "ANN"], `"ann" and "Ann"`),
+    (["Ann", "Bob", "BOB", "ANN"], `"Bob" and "BOB"`),
+  )
+  expect_session_refused(
+    Session { ..the_seven(), pairs: names.map(name => pair(name, 50, 0)) },
+    "the pairs {quoted} {why_alike}: enter each pair once",
+  )
+}
+
+test "a refusal escapes a line break in a name, but not a tab" with scenarios {
+  (name, shown): (Name, Str) = each(("A\nB", `A\x0aB`), ("A\tB", "A\tB"))
+  expect_session_refused(
+    Session { ..the_seven(), pairs: [pair(name, 50, 0), pair(name, 50, 0)] },
+    "the pair \"{shown}\" is listed more than once",
+  )
+}
+
+test "a full award that's too large is refused for its direction" with scenarios {
+  message = "the full award in group A (NS) is too large to work out"
+  with_tool(() => expect_refusal("0.10", "3000000000", message, two_winners_json))
+}
+
+test "a mistake in the club is reported alone, whatever is wrong with the session" with scenarios {
+  session: List<u8> = each(session_json.replace(`"club"`, `"gala"`), [])
+  message = "club.json: groups[2].cap: can't be 0: leave it out for no cap"
+  with_tool(() => expect_refusal(`"cap": 0.50`, `"cap": 0`, message, session))
+}
+
+// Puts quotes around each number that comes after `key` on its line.
+fn quote_numbers(source: [u8], key: Str) -> Text {
+  var out = ""
+  for line in source.utf8_lossy().lines() {
+    (before, after) = line.cut_text(key)
+    out.add(before)
+    rest = after else continue
+    out.add(key)
+
+    var in_number = false
+    for char in rest.chars {
+      is_numeral = char.is_digit() or char == '.'
+      if is_numeral != in_number { out.push('"') }
+      in_number = is_numeral
+      out.push_char(char)
+    }
+  }
+
+  out
+}
+
+test "scores, points and percentages may be in quotes, but the deals may not" with scenarios {
+  club = quote_numbers(club_json, "percent")
+  session = quote_numbers(session_json, "score")
+  expect club.contains(`"percent": "60"`) and club.contains(`["100", "70"]`)
+  expect session.contains(`"score": "31.26", "experience": ["64", "99.99"]`)
+  with_tool(() => {
+    write_file("club.json", club)
+    write_file("session.json", session)
+    expect run_command("club.json session.json")
+      == CommandResult { stdout: expected_report.utf8_lossy() }
+    expect_refusal(`"deals": 24`, `"deals": "24"`, "session.json: deals: must be a whole number")
+  })
+}
+
 // A club and a session for each way to be refused, whose message has this name in it.
 fn refused_inputs(name: Name) -> List<(Club, Session)> {
   plain = pair(name, 50, 0)
