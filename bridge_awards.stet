@@ -6,13 +6,14 @@ part promises
 
 must only panic explicitly
 
+import ./src/checks
 import ./src/club { a_name_stands_for_one_group }
 import ./src/contest
 import ./src/fields
-import ./src/names
 import ./src/points
 import ./src/purse
 import ./src/ranking
+import ./src/refusal
 import ./src/scope
 import ./src/session
 
@@ -41,13 +42,16 @@ pub type PointsPerTable = points.PointsPerTable
 pub type Percent = points.Percent
 pub type Rounding = points.Rounding
 
-// The working that comes back, and the failure of an award that's too large.
+// Why a session is refused.
+pub type Refusal = refusal.Refusal
+pub type TooLarge = contest.TooLarge
+
+// The working that comes back.
 pub type Contest = contest.Contest
 pub type Scope = scope.Scope
 pub type FieldId = session.FieldId
 pub type Payout = contest.Payout
 pub type Placing = contest.Placing
-pub type TooLarge = contest.TooLarge
 pub type Purse = purse.Purse
 pub type Prize = purse.Prize
 pub type Field = ranking.Field
@@ -74,38 +78,6 @@ pub data Award {
 // there is one, follows that in the pair's field.
 pub type Placings = List<Placing> where it.size >= 1
 
-pub type Refusal =
-  | unknown_grade(Text)
-  | repeated_pair(Name)
-  | missing_section(Name)  // This pair has no section, though others have.
-  // These differ only in capitals, white space or how an accent is typed.
-  | alike_pairs(Name, Name)
-  | alike_sections(Name, Name)
-  | missing_direction(Name)  // This pair has no direction, though others in its section have.
-  | empty_direction(section: Name?, direction: Direction)  // The whole section sits the other way.
-
-// Tells the director what to mend. The command prints these words too.
-pub Refusal is Shown {
-  fn text(self) -> Text {
-    differ = "differ only in capitals, white space or how an accent is typed"
-    names.escaped(match self {
-      :unknown_grade(name) => "the club has no grade named \"{name}\""
-      :repeated_pair(name) => "the pair \"{name}\" is listed more than once"
-      :missing_section(name) => "the pair \"{name}\" needs a section, since other pairs have one"
-      :alike_pairs(one, another) =>
-        "the pairs \"{one}\" and \"{another}\" {differ}: enter each pair once"
-      :alike_sections(one, another) =>
-        "the sections \"{one}\" and \"{another}\" {differ}: spell each section one way"
-      :missing_direction(name) =>
-        "the pair \"{name}\" needs a direction, since other pairs in its section have one"
-      :empty_direction(section, direction) => {
-        whole = if section is some(name) { "section \"{name}\"" } else { "the session" }
-        "{whole} has no {direction} pairs: give it both directions, or neither"
-      }
-    })
-  }
-}
-
 pub fn award_session(club: Club, session: Session) -> Results fails Refusal | TooLarge {
   claim never panics
   claim terminates
@@ -115,75 +87,22 @@ pub fn award_session(club: Club, session: Session) -> Results fails Refusal | To
   }
 
   // No slip in spelling has a pair paid twice, or ranked apart from its section.
-  claim if succeeds {
-    every one in session.pairs {
-      every another in session.pairs {
-        not names.are_alike(one.name, another.name)
-          and if one.section is some(own) and another.section is some(theirs) {
-            not names.are_alike(own, theirs)
-          }
-      }
-    }
-  }
+  claim if succeeds { checks.have_no_alike_names(session.pairs) }
 
+  // A session is refused exactly when something is wrong with it, and the reason given is true.
   claim succeeds
     == (club.grade(session.grade) is some(grade)
-      and repeated_name(session.pairs) is none
-      and fields.missing_section(session.pairs) is none
-      and alike_pairs(session.pairs) is none
-      and alike_sections(session.pairs) is none
-      and fields.missing_direction(session.pairs) is none
-      and fields.empty_direction(session.pairs) is none
+      and checks.have_no_mistake(session.pairs)
       and every group in club.groups {
         every scope: Scope { not contest.is_too_large(club, grade, group, scope, session) }
       })
 
-  // The reason that's given for a refusal is true.
-  claim if fails Refusal(:unknown_grade(name)) {
-    name == session.grade and club.grade(name) is none
-  }
-
-  claim if fails Refusal(:repeated_pair(name)) {
-    session.pairs.count(pair => pair.name == name) >= 2
-  }
-
-  claim if fails Refusal(:missing_section(name)) { fields.missing_section(session.pairs) == name }
-  claim if fails Refusal(:alike_pairs(one, another)) {
-    names.are_alike(one, another)
-      and any pair in session.pairs { pair.name == one }
-      and any pair in session.pairs { pair.name == another }
-  }
-
-  claim if fails Refusal(:alike_sections(one, another)) {
-    names.are_alike(one, another)
-      and any pair in session.pairs { pair.section == one }
-      and any pair in session.pairs { pair.section == another }
-  }
-
-  claim if fails Refusal(:missing_direction(name)) {
-    fields.missing_direction(session.pairs) == name
-  }
-
-  claim if fails Refusal(:empty_direction(section, direction)) {
-    fields.empty_direction(session.pairs) == (section, direction)
-  }
-
+  claim if fails Refusal(reason) { checks.is_true_reason(reason, club, session) }
   claim if fails TooLarge(refusal) {
     club.grade(session.grade) is some(grade) and refusal.is_true(club, grade, session)
   }
 
-  grade = club.grade(session.grade) else fail :unknown_grade(session.grade)
-  if repeated_name(session.pairs) is some(name) { fail :repeated_pair(name) }
-  if fields.missing_section(session.pairs) is some(name) { fail :missing_section(name) }
-  if alike_pairs(session.pairs) is some((one, another)) { fail :alike_pairs(one, another) }
-
-  // This comes before the directions, since a misspelled section often lacks one too.
-  if alike_sections(session.pairs) is some((one, another)) { fail :alike_sections(one, another) }
-  if fields.missing_direction(session.pairs) is some(name) { fail :missing_direction(name) }
-  if fields.empty_direction(session.pairs) is some((section, direction)) {
-    fail :empty_direction(section, direction)
-  }
-
+  grade = checks.check_session(club, session)
   rank_session(club, grade, session)
 }
 
@@ -276,49 +195,6 @@ fn hold_contests(club: Club, grade: Grade, scope: Scope, session: Session) -> Li
 
   if scope.rate(grade) is none { return [] }
   club.groups.map(group => Contest(club, grade, group, scope, session))
-}
-
-// A pair that's entered twice would be paid twice, and would push the others down a place.
-fn repeated_name(pairs: [Pair]) -> Name? {
-  claim (result is none) == every j in 0..pairs.size {
-    every i in 0..j { pairs[i].name != pairs[j].name }
-  }
-
-  claim if result is some(name) { pairs.count(pair => pair.name == name) >= 2 }
-
-  var seen = Set<Text>()
-  for at, pair in pairs {
-    invariant every name in seen { pairs[..at].count(other => other.name == name) >= 1 }
-
-    if not seen.add(pair.name) { return pair.name }
-  }
-
-  none
-}
-
-fn alike_pairs(pairs: [Pair]) -> (Name, Name)? { names.find_alike(pairs.map(pair => pair.name)) }
-
-fn alike_sections(pairs: [Pair]) -> (Name, Name)? {
-  claim if result is some((one, another)) {
-    names.are_alike(one, another)
-      and any pair in pairs { pair.section == one }
-      and any pair in pairs { pair.section == another }
-  } else {
-    every one in pairs {
-      every another in pairs {
-        if one.section is some(own) and another.section is some(theirs) {
-          not names.are_alike(own, theirs)
-        }
-      }
-    }
-  }
-
-  sections = Set.of(pairs.filter_map(pair => pair.section)).keys()
-  prove every pair in pairs {
-    if pair.section is some(name) { sections.has(name) }
-  }
-
-  names.find_alike(sections)
 }
 
 // `in_field` goes down to the pair's own group. `overall` has every group, or none.
