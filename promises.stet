@@ -1,5 +1,6 @@
 // The rules in NOTES.md, proved from `Results.is_for`, which `award_session` claims of its answer.
 // In each, `at` is a pair's index in the session, and `placing` is a line of that pair's working.
+// What follows a rule's claims is only its proof, whose steps are in proofs/promise_steps.stet.
 
 part of bridge_awards
 
@@ -9,6 +10,13 @@ pub spec fn Results.lists(self, at: Int, placing: Placing, club: Club, group: Gr
     and @awards[at].placings.has(placing)
     and club.groups.has(group)
     and placing.group == group.name
+}
+
+// The contest that has a placing's group and scope.
+pub spec fn Results.contest_of(self, placing: Placing) -> Contest? {
+  index =
+    try @contests.find_where(held => held.group == placing.group and held.scope == placing.scope)
+  @contests[index]
 }
 
 // Who is ranked together, in the rules' own words and not the code's.
@@ -435,217 +443,4 @@ pub proof fn the_minimum_never_lowers_an_award(
   }
 
   claim results.awards[at].points >= plain.awards[at].points
-}
-
-// The index of the group that a line of a pair's working is about.
-spec fn level_of(line: Int, grade: Grade) -> Int {
-  if grade.overall_points_per_table is none { line } else { line / 2 }
-}
-
-// The contest that has a placing's group and scope.
-pub spec fn Results.contest_of(self, placing: Placing) -> Contest? {
-  index =
-    try @contests.find_where(held => held.group == placing.group and held.scope == placing.scope)
-  @contests[index]
-}
-
-// What follows are steps toward the rules above, and toward the claims of `rank_session`.
-
-proof fn find_contest(
-  results: Results,
-  club: Club,
-  session: Session,
-  at: Size,
-  group: Group,
-  placing: Placing,
-) {
-  require results.is_for(club, session), results.lists(at, placing, club, group)
-
-  spec score = session.pairs[at].score
-  spec scope = placing.scope
-  claim results.contest_of(placing) is some(held)
-    and held.gives(score, placing)
-    and held.payout.follows_tables(
-      club,
-      results.grade,
-      group,
-      scope,
-      session.pairs.count(pair => is_ranked_in(pair, group, scope)),
-      session.pairs.count(pair => counts_for_tables(pair, group, scope)),
-      session.deals,
-    )
-  claim placing.place
-    == 1 + session.pairs.count(pair => is_ranked_in(pair, group, scope) and pair.score > score)
-  claim placing.sharing
-    == session.pairs.count(pair => is_ranked_in(pair, group, scope) and pair.score == score)
-
-  a_name_stands_for_one_group(club)
-  prove every held in results.contests {
-    if held.group == group.name { held.is_for(club, results.grade, group, session) }
-  }
-
-  prove results.contest_of(placing) is not none
-  prove any giver in results.contests { giver.gives(score, placing) }
-  if results.contest_of(placing) is some(held) {
-    count_contest(held, club, results.grade, group, session, score)
-    prove every giver in results.contests {
-      if giver.gives(score, placing) { held.gives(score, placing) }
-    } by {
-      count_contest(giver, club, results.grade, group, session, score)
-      contest.equal_counts_place_alike(giver, held, score, placing)
-    }
-  }
-}
-
-proof fn the_minimum_never_lowers_a_placing(
-  results: Results,
-  club: Club,
-  session: Session,
-  at: Size,
-  group: Group,
-  placing: Placing,
-  plain_club: Club,
-  plain: Results,
-  plain_placing: Placing,
-) {
-  require results.is_for(club, session), results.lists(at, placing, club, group)
-  require plain.is_for(plain_club, session), plain.lists(at, plain_placing, plain_club, group)
-  require plain_club == Club { ..club, grades: plain_club.grades }
-  require plain.grade == Grade { ..results.grade, minimum_award: none }
-  require plain_placing.scope == placing.scope
-  claim placing.points() >= plain_placing.points()
-
-  find_contest(results, club, session, at, group, placing)
-  find_contest(plain, plain_club, session, at, group, plain_placing)
-}
-
-proof fn pair_is_scored(
-  contests: [Contest],
-  club: Club,
-  grade: Grade,
-  scope: Scope,
-  session: Session,
-  pair: Pair,
-) {
-  require are_for(contests, club, grade, scope, session), session.pairs.has(pair), scope.ranks(pair)
-  claim every level, held in contests {
-    if level <= pair.own_group(club) { held.field.scores.has(pair.score) }
-  } by {
-    contest.entrants_are_scored(held, club, grade, club.groups[level], session, pair)
-  }
-}
-
-// Restates a contest's counts in the words of the rules above.
-proof fn count_contest(
-  held: Contest,
-  club: Club,
-  grade: Grade,
-  group: Group,
-  session: Session,
-  score: Score,
-) {
-  require held.is_for(club, grade, group, session)
-
-  spec pairs = session.pairs.count(pair => is_ranked_in(pair, group, held.scope))
-  spec seated = session.pairs.count(pair => counts_for_tables(pair, group, held.scope))
-  claim held.payout.follows_tables(club, grade, group, held.scope, pairs, seated, session.deals)
-  claim held.field.scores.count(other => other > score)
-    == session.pairs.count(pair => is_ranked_in(pair, group, held.scope) and pair.score > score)
-  claim held.field.scores.count(other => other == score)
-    == session.pairs.count(pair => is_ranked_in(pair, group, held.scope) and pair.score == score)
-
-  contest.field_counts(held, club, grade, group, session, score)
-  prove pairs == held.field.scores.size
-  prove seated == session.pairs.count(pair => held.scope.seats(pair) and pair.competes_in(group))
-}
-
-proof fn count_alike(these: [Pair], those: [Pair], counts: fn(Pair) -> Bool) {
-  require these.size == those.size, every at, pair in these { counts(pair) == counts(those[at]) }
-  claim these.count(counts) == those.count(counts)
-}
-
-// Any other field is empty, and so gives no awards.
-proof fn no_scope_is_too_large(club: Club, grade: Grade, order: [FieldId], session: Session) {
-  require every pair in session.pairs { order.has(pair.field()) }
-  require every group in club.groups {
-    not contest.is_too_large(club, grade, group, :overall, session)
-  }
-
-  require every field in order {
-    every group in club.groups {
-      not contest.is_too_large(club, grade, group, :field(field), session)
-    }
-  }
-
-  claim every group in club.groups {
-    every scope: Scope { not contest.is_too_large(club, grade, group, scope, session) }
-  } by {
-    if scope is :field(field) and not order.has(field) {
-      prove every pair in session.pairs { not scope.ranks(pair) }
-    }
-  }
-}
-
-proof fn joining_keeps_the_contests(
-  contests: [Contest],
-  by_field: [List<Contest>],
-  overall: [Contest],
-  club: Club,
-  grade: Grade,
-  order: [FieldId],
-  session: Session,
-) {
-  require contests == by_field.flat_map(in_field => in_field) + overall
-  require by_field.size == order.size, are_for(overall, club, grade, :overall, session)
-  require every turn, field in order {
-    are_for(by_field[turn], club, grade, :field(field), session)
-  }
-
-  claim are_in_order(contests, club, grade, order, session)
-  claim every held in contests {
-    any group in club.groups { held.is_for(club, grade, group, session) }
-  }
-
-  claim every in_field in by_field {
-    every held in in_field { contests.has(held) }
-  }
-
-  claim every held in overall { contests.has(held) }
-
-  blocks_keep_their_places(by_field, club.groups.size)
-}
-
-proof fn blocks_keep_their_places(blocks: [List<Contest>], size: Size) {
-  require every block in blocks { block.size == size }
-
-  spec joined = blocks.flat_map(block => block)
-  claim joined.size == blocks.size * size
-  claim every turn, block in blocks {
-    (turn + 1) * size <= joined.size and joined[turn * size..(turn + 1) * size] == block
-  }
-
-  if blocks.size > 0 { blocks_keep_their_places(blocks[..blocks.size - 1], size) }
-}
-
-proof fn placings_come_from_the_contests(
-  award: Award,
-  contests: [Contest],
-  in_field: [Contest],
-  overall: [Contest],
-  club: Club,
-  grade: Grade,
-  session: Session,
-) {
-  require are_for(in_field, club, grade, :field(award.pair.field()), session)
-  require are_for(overall, club, grade, :overall, session)
-  require every held in in_field { contests.has(held) },
-    every held in overall { contests.has(held) }
-  require are_placings_in(
-    award.placings,
-    award.pair.score,
-    in_field[..award.pair.own_group(club) + 1],
-    overall,
-  )
-  require award.is_the_largest()
-  claim award.is_for(club, grade, contests)
 }

@@ -1,0 +1,105 @@
+// Steps in the proof that `rank_session` gives the right results.
+
+part of bridge_awards
+
+proof fn pair_is_scored(
+  contests: [Contest],
+  club: Club,
+  grade: Grade,
+  scope: Scope,
+  session: Session,
+  pair: Pair,
+) {
+  require are_for(contests, club, grade, scope, session), session.pairs.has(pair), scope.ranks(pair)
+  claim every level, held in contests {
+    if level <= pair.own_group(club) { held.field.scores.has(pair.score) }
+  } by {
+    contest.entrants_are_scored(held, club, grade, club.groups[level], session, pair)
+  }
+}
+
+// Any other field is empty, and so gives no awards.
+proof fn no_scope_is_too_large(club: Club, grade: Grade, order: [FieldId], session: Session) {
+  require every pair in session.pairs { order.has(pair.field()) }
+  require every group in club.groups {
+    not contest.is_too_large(club, grade, group, :overall, session)
+  }
+
+  require every field in order {
+    every group in club.groups {
+      not contest.is_too_large(club, grade, group, :field(field), session)
+    }
+  }
+
+  claim every group in club.groups {
+    every scope: Scope { not contest.is_too_large(club, grade, group, scope, session) }
+  } by {
+    if scope is :field(field) and not order.has(field) {
+      prove every pair in session.pairs { not scope.ranks(pair) }
+    }
+  }
+}
+
+proof fn joining_keeps_the_contests(
+  contests: [Contest],
+  by_field: [List<Contest>],
+  overall: [Contest],
+  club: Club,
+  grade: Grade,
+  order: [FieldId],
+  session: Session,
+) {
+  require contests == by_field.flat_map(in_field => in_field) + overall
+  require by_field.size == order.size, are_for(overall, club, grade, :overall, session)
+  require every turn, field in order {
+    are_for(by_field[turn], club, grade, :field(field), session)
+  }
+
+  claim are_in_order(contests, club, grade, order, session)
+  claim every held in contests {
+    any group in club.groups { held.is_for(club, grade, group, session) }
+  }
+
+  claim every in_field in by_field {
+    every held in in_field { contests.has(held) }
+  }
+
+  claim every held in overall { contests.has(held) }
+
+  blocks_keep_their_places(by_field, club.groups.size)
+}
+
+proof fn blocks_keep_their_places(blocks: [List<Contest>], size: Size) {
+  require every block in blocks { block.size == size }
+
+  spec joined = blocks.flat_map(block => block)
+  claim joined.size == blocks.size * size
+  claim every turn, block in blocks {
+    (turn + 1) * size <= joined.size and joined[turn * size..(turn + 1) * size] == block
+  }
+
+  if blocks.size > 0 { blocks_keep_their_places(blocks[..blocks.size - 1], size) }
+}
+
+proof fn placings_come_from_the_contests(
+  award: Award,
+  contests: [Contest],
+  in_field: [Contest],
+  overall: [Contest],
+  club: Club,
+  grade: Grade,
+  session: Session,
+) {
+  require are_for(in_field, club, grade, :field(award.pair.field()), session)
+  require are_for(overall, club, grade, :overall, session)
+  require every held in in_field { contests.has(held) },
+    every held in overall { contests.has(held) }
+  require are_placings_in(
+    award.placings,
+    award.pair.score,
+    in_field[..award.pair.own_group(club) + 1],
+    overall,
+  )
+  require award.is_the_largest()
+  claim award.is_for(club, grade, contests)
+}
