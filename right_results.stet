@@ -17,6 +17,11 @@ pub spec fn Results.is_for(self, club: Club, session: Session) -> Bool {
     }
 }
 
+// Whether no group's full award in this scope is too large to work out.
+spec fn full_awards_fit(club: Club, grade: Grade, scope: Scope, session: Session) -> Bool {
+  every group in club.groups { not contest.is_too_large(club, grade, group, scope, session) }
+}
+
 // Whether these are the contests of each field in turn, and then any overall ones.
 pub spec fn are_in_order(
   contests: [Contest],

@@ -2,6 +2,79 @@
 
 part of bridge_awards
 
+// Each contest that a pair is about to be placed in has its score.
+proof fn every_pair_is_scored(
+  by_field: Map<FieldId, List<Contest>>,
+  overall: [Contest],
+  club: Club,
+  grade: Grade,
+  session: Session,
+) {
+  require every pair in session.pairs { by_field.has(pair.field()) }
+  require every field, in_field in by_field {
+    are_for(in_field, club, grade, :field(field), session)
+  }
+
+  require are_for(overall, club, grade, :overall, session)
+  claim every pair in session.pairs {
+    every level in 0..=pair.own_group(club) {
+      by_field[pair.field()][level].field.scores.has(pair.score)
+        and (overall.is_empty() or overall[level].field.scores.has(pair.score))
+    }
+  } by {
+    pair_is_scored(by_field[pair.field()], club, grade, :field(pair.field()), session, pair)
+    pair_is_scored(overall, club, grade, :overall, session, pair)
+  }
+}
+
+// What `rank_session` claims follows from what each of its steps does.
+proof fn the_results_are_right(
+  results: Results,
+  by_field: Map<FieldId, List<Contest>>,
+  overall: [Contest],
+  club: Club,
+  order: [FieldId],
+  session: Session,
+) {
+  spec grade = results.grade
+
+  require club.grade(session.grade) == grade, results.deals == session.deals
+  require results.deals_percent == club.deal_band(session.deals)?.percent
+  require by_field.keys() == order, every pair in session.pairs { order.has(pair.field()) }
+  require every field, in_field in by_field {
+    are_for(in_field, club, grade, :field(field), session)
+  }
+
+  require are_for(overall, club, grade, :overall, session)
+  require every field in order { full_awards_fit(club, grade, :field(field), session) }
+  require full_awards_fit(club, grade, :overall, session)
+  require results.contests == by_field.values().flat_map(in_field => in_field) + overall
+  require results.awards.size == session.pairs.size
+  require every at, award in results.awards {
+    pair = session.pairs[at]
+    in_field = by_field[pair.field()][..pair.own_group(club) + 1]
+    award.pair == pair
+      and award.is_the_largest()
+      and are_placings_in(award.placings, pair.score, in_field, overall)
+  }
+
+  claim results.is_for(club, session)
+  claim are_in_order(results.contests, club, grade, order, session)
+  claim every scope: Scope { full_awards_fit(club, grade, scope, session) } by {
+    // Any other field is empty, and so gives no awards.
+    if scope is :field(field) and not order.has(field) {
+      prove every pair in session.pairs { not scope.ranks(pair) }
+    }
+  }
+
+  spec contests = results.contests
+  joining_keeps_the_contests(contests, by_field.values(), overall, club, grade, order, session)
+  prove every award in results.awards { award.is_for(club, grade, contests) } by {
+    spec in_field = by_field[award.pair.field()]
+    placings_come_from_the_contests(award, contests, in_field, overall, club, grade, session)
+  }
+}
+
 proof fn pair_is_scored(
   contests: [Contest],
   club: Club,
@@ -15,28 +88,6 @@ proof fn pair_is_scored(
     if level <= pair.own_group(club) { held.field.scores.has(pair.score) }
   } by {
     contest.entrants_are_scored(held, club, grade, club.groups[level], session, pair)
-  }
-}
-
-// Any other field is empty, and so gives no awards.
-proof fn no_scope_is_too_large(club: Club, grade: Grade, order: [FieldId], session: Session) {
-  require every pair in session.pairs { order.has(pair.field()) }
-  require every group in club.groups {
-    not contest.is_too_large(club, grade, group, :overall, session)
-  }
-
-  require every field in order {
-    every group in club.groups {
-      not contest.is_too_large(club, grade, group, :field(field), session)
-    }
-  }
-
-  claim every group in club.groups {
-    every scope: Scope { not contest.is_too_large(club, grade, group, scope, session) }
-  } by {
-    if scope is :field(field) and not order.has(field) {
-      prove every pair in session.pairs { not scope.ranks(pair) }
-    }
   }
 }
 
