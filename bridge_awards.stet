@@ -9,12 +9,12 @@ part proofs/award_steps, proofs/promise_steps  // The steps of those proofs.
 must only panic explicitly
 
 import ./src/checks
-import ./src/club { a_name_stands_for_one_group }
+import ./src/club
 import ./src/contest
 import ./src/fields
 import ./src/points
 import ./src/purse
-import ./src/ranking
+import ./src/scores
 import ./src/refusal
 import ./src/scope
 import ./src/session
@@ -85,7 +85,7 @@ pub type Session = session.Session
 pub type Pair = session.Pair
 pub type Direction = session.Direction
 pub type Deals = session.Deals
-pub type Score = ranking.Score
+pub type Score = scores.Score
 pub type Points = points.Points
 pub type PointsPerTable = points.PointsPerTable
 pub type Percent = points.Percent
@@ -96,13 +96,13 @@ pub type Refusal = refusal.Refusal
 pub type TooLarge = contest.TooLarge
 
 // The working that comes back.
-pub type Contest = contest.Contest
+pub type Contest = contest.Contest  // One group's ranking, in one field or overall.
 pub type Scope = scope.Scope
-pub type FieldId = session.FieldId
+pub type FieldId = session.FieldId  // A field: a section, or one direction of a section.
 pub type Payout = contest.Payout
 pub type Placing = contest.Placing
 pub type Purse = purse.Purse
 pub type Prize = purse.Prize
-pub type Field = ranking.Field
-pub type Standing = ranking.Standing
+pub type Field = scores.Field  // Not a field, but one contest's sorted scores.
+pub type Standing = scores.Standing
 pub type ExactPoints = points.ExactPoints

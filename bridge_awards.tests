@@ -1,4 +1,4 @@
-import ./src/ranking { Score }
+import ./src/scores { Score }
 import ./src/samples { club_with_minimum, pair, sample_club, the_seven }
 
 fn club_night(take pairs: List<Pair>) -> Results {

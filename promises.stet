@@ -4,6 +4,10 @@
 
 part of bridge_awards
 
+import ./src/club { a_name_stands_for_one_group }
+import ./src/contest { better_score_wins_no_less, equal_counts_place_alike }
+import ./src/purse { a_tie_is_paid_if_its_first_place_is }
+
 // Whether the pair's working has this placing, and it's in this one of the club's groups.
 pub spec fn Results.lists(self, at: Int, placing: Placing, club: Club, group: Group) -> Bool {
   0 <= at < @awards.size
@@ -14,8 +18,9 @@ pub spec fn Results.lists(self, at: Int, placing: Placing, club: Club, group: Gr
 
 // The contest that has a placing's group and scope.
 pub spec fn Results.contest_of(self, placing: Placing) -> Contest? {
-  index =
-    try @contests.find_where(held => held.group == placing.group and held.scope == placing.scope)
+  index = try @contests.find_where(
+    contest => contest.group == placing.group and contest.scope == placing.scope
+  )
   @contests[index]
 }
 
@@ -59,7 +64,7 @@ pub proof fn pairs_are_ranked_in_their_groups(
   }
 
   a_name_stands_for_one_group(club)
-  prove results.awards[at].lists_its_rankings(club, results.grade)
+  prove results.awards[at].lists_its_contests(club, results.grade)
 
   // These are the two lines that the group has, if the pair is also ranked overall.
   if pair.competes_in(group) and results.grade.overall_points_per_table is not none {
@@ -192,36 +197,36 @@ pub proof fn the_working_follows_the_tables(
   claim (placing.prize is not none)
     == (pairs >= club.minimum_pairs and session.deals >= club.deals[0].from_deals)
   claim if placing.prize is some(prize) {
-    results.contest_of(placing) is some(held)
-      and held.payout is :pays(paid)
+    results.contest_of(placing) is some(contest)
+      and contest.payout is :pays(purse)
       and results.deals_percent is some(for_deals)
-      and paid.deals_percent == for_deals
+      and purse.deals_percent == for_deals
       and (if placing.scope is :overall {
-        results.grade.overall_points_per_table == paid.points_per_table
+        results.grade.overall_points_per_table == purse.points_per_table
       } else {
-        results.grade.points_per_table == paid.points_per_table
+        results.grade.points_per_table == purse.points_per_table
       })
-      and paid.half_tables == seated
-      and paid.full_award.units == paid.points_per_table.units * (seated * 5) * for_deals.units
-      and club.place_row(pairs)?.percents == paid.percents
-      and prize.percent.units == paid.pooled_percent(placing.place - 1, placing.sharing)
+      and purse.half_tables == seated
+      and purse.full_award.units == purse.points_per_table.units * (seated * 5) * for_deals.units
+      and club.place_row(pairs)?.percents == purse.percents
+      and prize.percent.units == purse.pooled_percent(placing.place - 1, placing.sharing)
       and (prize.raised_from else prize.uncapped).units == points.rounded_share(
-        paid.full_award.units, prize.percent.units, placing.sharing, club.rounding,
+        purse.full_award.units, prize.percent.units, placing.sharing, club.rounding,
       )
   }
 
   // A share is raised just if it's for a paid place and is below a minimum that applies.
   spec least = results.grade.minimum_award else 0
   claim if placing.prize is some(prize) {
-    results.contest_of(placing) is some(held)
-      and held.payout is :pays(paid)
-      and (if least > 0 and paid.full_award > 0 {
-        paid.minimum_award == least
+    results.contest_of(placing) is some(contest)
+      and contest.payout is :pays(purse)
+      and (if least > 0 and purse.full_award > 0 {
+        purse.minimum_award == least
       } else {
-        paid.minimum_award is none
+        purse.minimum_award is none
       })
       and (prize.raised_from is not none)
-        == (paid.full_award > 0
+        == (purse.full_award > 0
           and prize.percent > 0
           and (prize.raised_from else prize.uncapped) < least)
       and if prize.raised_from is not none { prize.uncapped == least }
@@ -289,8 +294,8 @@ pub proof fn doing_better_never_costs_points(
     spec group = club.groups[level_of(line, results.grade)]
     find_contest(results, club, session, at, group, results.awards[at].placings[line])
     find_contest(results, club, session, other, group, theirs.placings[line])
-    if results.contest_of(theirs.placings[line]) is some(held) {
-      contest.better_score_wins_no_less(held, session.pairs[at].score, session.pairs[other].score)
+    if results.contest_of(theirs.placings[line]) is some(contest) {
+      better_score_wins_no_less(contest, session.pairs[at].score, session.pairs[other].score)
     }
   }
 }
@@ -341,13 +346,13 @@ pub proof fn other_fields_change_nothing(
     corrected.pairs,
     pair => is_ranked_in(pair, group, scope) and pair.score == score,
   )
-  if results.contest_of(placing) is some(held)
-      and new_results.contest_of(new_placing) is some(new_held) {
+  if results.contest_of(placing) is some(contest)
+      and new_results.contest_of(new_placing) is some(new_contest) {
     prove placing.place == new_placing.place and placing.sharing == new_placing.sharing
-    prove held.field.scores.count(other => other > score) == placing.place - 1
-    prove new_held.gives(score, new_placing)
-    prove new_held.field.scores.count(other => other > score) == new_placing.place - 1
-    contest.equal_counts_place_alike(held, new_held, score, placing)
+    prove contest.field.scores.count(other => other > score) == placing.place - 1
+    prove new_contest.gives(score, new_placing)
+    prove new_contest.field.scores.count(other => other > score) == new_placing.place - 1
+    equal_counts_place_alike(contest, new_contest, score, placing)
   }
 }
 
@@ -361,7 +366,7 @@ pub proof fn less_experience_never_means_a_higher_group(club: Club, newer: Pair,
 }
 
 // Points are for finishing well, so neither rounding up nor a minimum award can give any to the
-// rest of the field. A row's places may end with some at 0%.
+// other pairs. A row's places may end with some at 0%.
 pub proof fn nothing_is_paid_past_the_last_paid_place(
   results: Results,
   club: Club,
@@ -379,8 +384,8 @@ pub proof fn nothing_is_paid_past_the_last_paid_place(
   }
 
   find_contest(results, club, session, at, group, placing)
-  if results.contest_of(placing) is some(held) and held.payout is :pays(paid) {
-    purse.a_tie_is_paid_if_its_first_place_is(paid, placing.place - 1, placing.sharing)
+  if results.contest_of(placing) is some(contest) and contest.payout is :pays(purse) {
+    a_tie_is_paid_if_its_first_place_is(purse, placing.place - 1, placing.sharing)
   }
 }
 
@@ -397,17 +402,17 @@ pub proof fn a_paid_place_receives_the_minimum(
   require results.is_for(club, session), results.lists(at, placing, club, group)
   require placing.place <= place < placing.place + placing.sharing
   claim if results.grade.minimum_award is some(least)
-      and results.contest_of(placing) is some(held)
-      and held.payout is :pays(paid)
-      and paid.full_award > 0
-      and 1 <= place <= paid.percents.size
-      and paid.percents[place - 1] > 0 {
+      and results.contest_of(placing) is some(contest)
+      and contest.payout is :pays(purse)
+      and purse.full_award > 0
+      and 1 <= place <= purse.percents.size
+      and purse.percents[place - 1] > 0 {
     placing.points() >= least or group.cap == placing.points()
   }
 
   find_contest(results, club, session, at, group, placing)
-  if results.contest_of(placing) is some(held) and held.payout is :pays(paid) {
-    purse.a_tie_is_paid_if_its_first_place_is(paid, placing.place - 1, placing.sharing)
+  if results.contest_of(placing) is some(contest) and contest.payout is :pays(purse) {
+    a_tie_is_paid_if_its_first_place_is(purse, placing.place - 1, placing.sharing)
   }
 }
 

@@ -21,7 +21,10 @@ pub fn text(results: Results) -> Text {
   var out = ""
   add_lines(edit out, ["Grade: {results.grade.name}", "Deals: {results.deals}"])
   for contest in results.contests { add_lines(edit out, [""] + contest_lines(contest)) }
-  for at in in_order(results.awards) { add_lines(edit out, [""] + award_lines(results.awards[at])) }
+  for at in entry_order(results.awards) {
+    add_lines(edit out, [""] + award_lines(results.awards[at]))
+  }
+
   out
 }
 
@@ -34,7 +37,7 @@ fn add_lines(edit out: Text, lines: [Text]) {
 }
 
 // Returns the awards' indexes field by field, and from the highest score down within each.
-fn in_order(given: [Award]) -> List<Int> {
+fn entry_order(given: [Award]) -> List<Int> {
   claim is_permutation(result, range_list(0, given.size))
   claim every j in 0..result.size {
     every i in 0..j {
@@ -69,9 +72,9 @@ fn contest_lines(contest: Contest) -> List<Text> {
 
 fn purse_lines(purse: Purse) -> List<Text> {
   rate = shortest(purse.points_per_table.text())
-  halves = purse.half_tables
-  half = if halves % 2 == 1 { ".5" } else { "" }
-  tables = "{halves / 2}{half} {if halves == 2 { "table" } else { "tables" }}"
+  seated = purse.half_tables
+  half = if seated % 2 == 1 { ".5" } else { "" }
+  tables = "{seated / 2}{half} {if seated == 2 { "table" } else { "tables" }}"
   scale = "{rate} a table x {tables} x {shortest(purse.deals_percent.text())}% for the deals"
   places = purse.percents.map(percent => "{shortest(percent.text())}%")
   cap = if purse.cap is some(most) { ", and capped at {most}" } else { "" }

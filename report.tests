@@ -1,6 +1,6 @@
 import ./src/club { Club, Grade, Group, PlaceRow }
 import ./src/draws { Draw }
-import ./src/ranking { Score }
+import ./src/scores { Score }
 import ./src/samples { club_with_minimum, club_with_overall, pair, red_and_blue, sample_club }
 import ./src/samples { chen_apart, the_seven, two_winners, with_copy }
 import ./src/session { Pair, Session }
@@ -426,7 +426,7 @@ test "a group's cap may be below the minimum, and then the cap wins" {
     .ends_with("C: place 1, 100% of the full award comes to 0.15, raised to 0.60, capped at 0.50")
 }
 
-test "a ranking whose row pays no places shows the minimum, and gives it to nobody" {
+test "a contest whose row pays no places shows the minimum, and gives it to nobody" {
   report = report_for(Club {
     ..club_with_minimum(0.25),
     places: [PlaceRow { from_pairs: 1, percents: [] }],
@@ -544,20 +544,20 @@ fn model_label(scope: Scope) -> Text {
   if parts.is_empty() { "" } else { " ({parts.join(", ")})" }
 }
 
-fn model_purse(purse: Purse, held: Contest, club: Club, results: Results) -> Text {
+fn model_purse(purse: Purse, contest: Contest, club: Club, results: Results) -> Text {
   for_deals = results.deals_percent else panic("the group pays")
   var rate = results.grade.points_per_table
-  if held.scope is :overall {
+  if contest.scope is :overall {
     rate = results.grade.overall_points_per_table else panic("it has a rate")
   }
 
-  pairs = results.awards.count(award => {
-    if held.scope is :field(field) and field.section != award.pair.section { return false }
-    award.placings.any(placing => placing.group == held.group)
+  seated = results.awards.count(award => {
+    if contest.scope is :field(field) and field.section != award.pair.section { return false }
+    award.placings.any(placing => placing.group == contest.group)
   })
 
   var out = "  Full award: {figure(rate.units, 4)} a table"
-  out += " x {figure(pairs * 5, 1)} table{if pairs == 2 { "" } else { "s" }}"
+  out += " x {figure(seated * 5, 1)} table{if seated == 2 { "" } else { "s" }}"
   out += " x {figure(for_deals.units, 2)}% for the deals = {figure(purse.full_award.units, 9)}\n"
 
   out += "  Places pay:"
@@ -607,21 +607,22 @@ fn model_entry(club: Club, award: Award) -> Text {
 fn model_report(club: Club, session: Session, results: Results) -> Text {
   var out = "Grade: {session.grade}\nDeals: {session.deals}\n"
   placings = results.awards.flat_map(award => award.placings)
-  for held in results.contests {
-    pairs = placings.count(placing => placing.group == held.group and placing.scope == held.scope)
-    out += "\nGroup {held.group}{model_label(held.scope)}: "
+  for contest in results.contests {
+    pairs =
+      placings.count(placing => placing.group == contest.group and placing.scope == contest.scope)
+    out += "\nGroup {contest.group}{model_label(contest.scope)}: "
     out += "{pairs} pair{if pairs == 1 { "" } else { "s" }}\n"
-    out += match held.payout {
+    out += match contest.payout {
       :too_few_pairs => "  No awards: the group is below the minimum size\n"
       :too_few_deals => "  No awards: too few deals were played\n"
-      :pays(purse) => model_purse(purse, held, club, results)
+      :pays(purse) => model_purse(purse, contest, club, results)
     }
   }
 
-  for held in results.contests {
-    if held.group != club.groups[0].name { continue }
+  for contest in results.contests {
+    if contest.group != club.groups[0].name { continue }
 
-    in_field = results.awards.filter(award => award.placings[0].scope == held.scope)
+    in_field = results.awards.filter(award => award.placings[0].scope == contest.scope)
     for score in Set.of(in_field.map(award => award.pair.score.units)).keys().sorted().reversed() {
       for award in in_field {
         if award.pair.score.units == score { out += model_entry(club, award) }
@@ -640,7 +641,7 @@ fn expect_the_models_report(inputs: (Club, Session)) {
 
 test "the whole report matches the model" (draw: Draw) { expect_the_models_report(draw.inputs()) }
 
-test "the report on a field of each size matches the model" {
+test "the report on a session of each size matches the model" {
   for draw in draws.one_of_each_size() { expect_the_models_report(draw.inputs()) }
 }
 

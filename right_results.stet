@@ -33,13 +33,19 @@ pub spec fn are_in_order(
   groups = club.groups.size
   contests.size >= order.size * groups
     and every turn, field in order {
-      are_for(contests[turn * groups..(turn + 1) * groups], club, grade, :field(field), session)
+      are_contests_of_scope(
+        contests[turn * groups..(turn + 1) * groups],
+        club,
+        grade,
+        :field(field),
+        session,
+      )
     }
-    and are_for(contests[order.size * groups..], club, grade, :overall, session)
+    and are_contests_of_scope(contests[order.size * groups..], club, grade, :overall, session)
 }
 
 // Whether these are a scope's contests, from the top group down.
-spec fn are_for(
+spec fn are_contests_of_scope(
   contests: [Contest],
   club: Club,
   grade: Grade,
@@ -77,7 +83,7 @@ spec fn are_placings_in(
 
 // Whether the pair is ranked where it should be, by these contests, and has the largest award.
 spec fn Award.is_for(self, club: Club, grade: Grade, contests: [Contest]) -> Bool {
-  @lists_its_rankings(club, grade)
+  @lists_its_contests(club, grade)
     and every placing in @placings {
       any contest in contests { contest.gives(@pair.score, placing) }
     }
@@ -85,7 +91,7 @@ spec fn Award.is_for(self, club: Club, grade: Grade, contests: [Contest]) -> Boo
 }
 
 // Whether the placings go from the top group to the pair's own, each in its field and any overall.
-spec fn Award.lists_its_rankings(self, club: Club, grade: Grade) -> Bool {
+spec fn Award.lists_its_contests(self, club: Club, grade: Grade) -> Bool {
   groups = @pair.own_group(club) + 1
   if grade.overall_points_per_table is none {
     @placings.size == groups and every line, placing in @placings {

@@ -2,6 +2,8 @@
 
 part of bridge_awards
 
+import ../src/contest { entrants_are_scored }
+
 // Each contest that a pair is about to be placed in has its score.
 proof fn every_pair_is_scored(
   by_field: Map<FieldId, List<Contest>>,
@@ -12,10 +14,10 @@ proof fn every_pair_is_scored(
 ) {
   require every pair in session.pairs { by_field.has(pair.field()) }
   require every field, in_field in by_field {
-    are_for(in_field, club, grade, :field(field), session)
+    are_contests_of_scope(in_field, club, grade, :field(field), session)
   }
 
-  require are_for(overall, club, grade, :overall, session)
+  require are_contests_of_scope(overall, club, grade, :overall, session)
   claim every pair in session.pairs {
     every level in 0..=pair.own_group(club) {
       by_field[pair.field()][level].field.scores.has(pair.score)
@@ -42,10 +44,10 @@ proof fn the_results_are_right(
   require results.deals_percent == club.deal_band(session.deals)?.percent
   require by_field.keys() == order, every pair in session.pairs { order.has(pair.field()) }
   require every field, in_field in by_field {
-    are_for(in_field, club, grade, :field(field), session)
+    are_contests_of_scope(in_field, club, grade, :field(field), session)
   }
 
-  require are_for(overall, club, grade, :overall, session)
+  require are_contests_of_scope(overall, club, grade, :overall, session)
   require every field in order { full_awards_fit(club, grade, :field(field), session) }
   require full_awards_fit(club, grade, :overall, session)
   require results.contests == by_field.values().flat_map(in_field => in_field) + overall
@@ -83,11 +85,13 @@ proof fn pair_is_scored(
   session: Session,
   pair: Pair,
 ) {
-  require are_for(contests, club, grade, scope, session), session.pairs.has(pair), scope.ranks(pair)
-  claim every level, held in contests {
-    if level <= pair.own_group(club) { held.field.scores.has(pair.score) }
+  require are_contests_of_scope(contests, club, grade, scope, session),
+    session.pairs.has(pair),
+    scope.ranks(pair)
+  claim every level, contest in contests {
+    if level <= pair.own_group(club) { contest.field.scores.has(pair.score) }
   } by {
-    contest.entrants_are_scored(held, club, grade, club.groups[level], session, pair)
+    entrants_are_scored(contest, club, grade, club.groups[level], session, pair)
   }
 }
 
@@ -101,21 +105,22 @@ proof fn joining_keeps_the_contests(
   session: Session,
 ) {
   require contests == by_field.flat_map(in_field => in_field) + overall
-  require by_field.size == order.size, are_for(overall, club, grade, :overall, session)
+  require by_field.size == order.size,
+    are_contests_of_scope(overall, club, grade, :overall, session)
   require every turn, field in order {
-    are_for(by_field[turn], club, grade, :field(field), session)
+    are_contests_of_scope(by_field[turn], club, grade, :field(field), session)
   }
 
   claim are_in_order(contests, club, grade, order, session)
-  claim every held in contests {
-    any group in club.groups { held.is_for(club, grade, group, session) }
+  claim every contest in contests {
+    any group in club.groups { contest.is_for(club, grade, group, session) }
   }
 
   claim every in_field in by_field {
-    every held in in_field { contests.has(held) }
+    every contest in in_field { contests.has(contest) }
   }
 
-  claim every held in overall { contests.has(held) }
+  claim every contest in overall { contests.has(contest) }
 
   blocks_keep_their_places(by_field, club.groups.size)
 }
@@ -141,10 +146,10 @@ proof fn placings_come_from_the_contests(
   grade: Grade,
   session: Session,
 ) {
-  require are_for(in_field, club, grade, :field(award.pair.field()), session)
-  require are_for(overall, club, grade, :overall, session)
-  require every held in in_field { contests.has(held) },
-    every held in overall { contests.has(held) }
+  require are_contests_of_scope(in_field, club, grade, :field(award.pair.field()), session)
+  require are_contests_of_scope(overall, club, grade, :overall, session)
+  require every contest in in_field { contests.has(contest) },
+    every contest in overall { contests.has(contest) }
   require are_placings_in(
     award.placings,
     award.pair.score,

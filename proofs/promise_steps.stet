@@ -2,6 +2,8 @@
 
 part of bridge_awards
 
+import ../src/contest { scores_count_like_pairs }
+
 proof fn find_contest(
   results: Results,
   club: Club,
@@ -14,9 +16,9 @@ proof fn find_contest(
 
   spec score = session.pairs[at].score
   spec scope = placing.scope
-  claim results.contest_of(placing) is some(held)
-    and held.gives(score, placing)
-    and held.payout.follows_tables(
+  claim results.contest_of(placing) is some(contest)
+    and contest.gives(score, placing)
+    and contest.payout.follows_tables(
       club,
       results.grade,
       group,
@@ -31,19 +33,19 @@ proof fn find_contest(
     == session.pairs.count(pair => is_ranked_in(pair, group, scope) and pair.score == score)
 
   a_name_stands_for_one_group(club)
-  prove every held in results.contests {
-    if held.group == group.name { held.is_for(club, results.grade, group, session) }
+  prove every contest in results.contests {
+    if contest.group == group.name { contest.is_for(club, results.grade, group, session) }
   }
 
   prove results.contest_of(placing) is not none
   prove any giver in results.contests { giver.gives(score, placing) }
-  if results.contest_of(placing) is some(held) {
-    count_contest(held, club, results.grade, group, session, score)
+  if results.contest_of(placing) is some(contest) {
+    count_contest(contest, club, results.grade, group, session, score)
     prove every giver in results.contests {
-      if giver.gives(score, placing) { held.gives(score, placing) }
+      if giver.gives(score, placing) { contest.gives(score, placing) }
     } by {
       count_contest(giver, club, results.grade, group, session, score)
-      contest.equal_counts_place_alike(giver, held, score, placing)
+      equal_counts_place_alike(giver, contest, score, placing)
     }
   }
 }
@@ -72,26 +74,28 @@ proof fn the_minimum_never_lowers_a_placing(
 
 // Restates a contest's counts in the words of the rules above.
 proof fn count_contest(
-  held: Contest,
+  contest: Contest,
   club: Club,
   grade: Grade,
   group: Group,
   session: Session,
   score: Score,
 ) {
-  require held.is_for(club, grade, group, session)
+  require contest.is_for(club, grade, group, session)
 
-  spec pairs = session.pairs.count(pair => is_ranked_in(pair, group, held.scope))
-  spec seated = session.pairs.count(pair => counts_for_tables(pair, group, held.scope))
-  claim held.payout.follows_tables(club, grade, group, held.scope, pairs, seated, session.deals)
-  claim held.field.scores.count(other => other > score)
-    == session.pairs.count(pair => is_ranked_in(pair, group, held.scope) and pair.score > score)
-  claim held.field.scores.count(other => other == score)
-    == session.pairs.count(pair => is_ranked_in(pair, group, held.scope) and pair.score == score)
+  spec pairs = session.pairs.count(pair => is_ranked_in(pair, group, contest.scope))
+  spec seated = session.pairs.count(pair => counts_for_tables(pair, group, contest.scope))
+  claim contest.payout.follows_tables(
+    club, grade, group, contest.scope, pairs, seated, session.deals,
+  )
+  claim contest.field.scores.count(other => other > score)
+    == session.pairs.count(pair => is_ranked_in(pair, group, contest.scope) and pair.score > score)
+  claim contest.field.scores.count(other => other == score)
+    == session.pairs.count(pair => is_ranked_in(pair, group, contest.scope) and pair.score == score)
 
-  contest.field_counts(held, club, grade, group, session, score)
-  prove pairs == held.field.scores.size
-  prove seated == session.pairs.count(pair => held.scope.seats(pair) and pair.competes_in(group))
+  scores_count_like_pairs(contest, club, grade, group, session, score)
+  prove pairs == contest.field.scores.size
+  prove seated == session.pairs.count(pair => contest.scope.seats(pair) and pair.competes_in(group))
 }
 
 proof fn count_alike(these: [Pair], those: [Pair], counts: fn(Pair) -> Bool) {

@@ -38,7 +38,9 @@ fn contests_by_field(
   claim if succeeds {
     result.keys() == order
       and every field in order { result.has(field) }
-      and every field, contests in result { are_for(contests, club, grade, :field(field), session) }
+      and every field, contests in result {
+        are_contests_of_scope(contests, club, grade, :field(field), session)
+      }
   }
 
   claim if succeeds {
@@ -60,7 +62,7 @@ fn contests_by_field(
 // Returns each group's contest from the top down, or no contests if the grade doesn't rank the
 // scope.
 fn hold_contests(club: Club, grade: Grade, scope: Scope, session: Session) -> List<Contest> {
-  claim if succeeds { are_for(result, club, grade, scope, session) }
+  claim if succeeds { are_contests_of_scope(result, club, grade, scope, session) }
   claim succeeds == full_awards_fit(club, grade, scope, session)
   claim if fails TooLarge(refusal) {
     refusal.scope == scope and refusal.is_true(club, grade, session)

@@ -72,11 +72,11 @@ test "a cap may be in quotes, and one that's null is no cap" {
 }
 
 test "an overall rate is written like any other rate" {
-  field = "grades[0].overall_points_per_table"
+  path = "grades[0].overall_points_per_table"
   expect complaint("0.10", `0.10, "overall_points_per_table": "0.1234"`) == "nothing"
-  expect complaint("0.10", `0.10, "overall_points_per_table": -1`) == "{field}: can't be negative"
+  expect complaint("0.10", `0.10, "overall_points_per_table": -1`) == "{path}: can't be negative"
   expect complaint("0.10", `0.10, "overall_points_per_table": 0.12345`)
-    == "{field}: must have at most 4 digits after the point"
+    == "{path}: must have at most 4 digits after the point"
 }
 
 test "a minimum award is written like any other amount of points" {

@@ -1,17 +1,22 @@
-// One group's competition, in a field or overall: who is in it, what it pays, and where a score
-// places.
+// A contest is one group's ranking, in one field or overall: who is in it, what it pays, and where
+// a score places.
 
 must only panic explicitly
 
 import ./club { Club, Grade, Group, Name }
 import ./names
 import ./points { Points }
-import ./purse { Prize, Purse }
-import ./ranking { Field, Score }
+import ./purse { Prize, Purse, higher_is_due_no_less }
+import ./scores { Field, Score }
 import ./scope { Scope }
 import ./session { FieldId, Pair, Session }
 
-pub data Contest { group: Name, scope: Scope, field: Field, payout: Payout }
+pub data Contest {
+  group: Name,
+  scope: Scope,  // The field that it's held in, or overall.
+  field: Field,  // Despite the name, these are its pairs' sorted scores.
+  payout: Payout,
+}
 
 pub type Payout = pays(Purse) | too_few_pairs | too_few_deals
 
@@ -203,8 +208,8 @@ pub spec fn Payout.follows_tables(
   }
 }
 
-// Counting in a contest's field is the same as counting among the session's pairs.
-pub proof fn field_counts(
+// Counting among a contest's scores is the same as counting among the session's pairs.
+pub proof fn scores_count_like_pairs(
   contest: Contest,
   club: Club,
   grade: Grade,
@@ -284,7 +289,7 @@ pub proof fn better_score_wins_no_less(contest: Contest, high: Score, low: Score
   require contest.field.scores.has(high), contest.field.scores.has(low), high >= low
   claim contest.placing(high).points() >= contest.placing(low).points()
 
-  if high > low and contest.payout is :pays(paid) {
-    purse.higher_is_due_no_less(paid, contest.field.standing(high), contest.field.standing(low))
+  if high > low and contest.payout is :pays(purse) {
+    higher_is_due_no_less(purse, contest.field.standing(high), contest.field.standing(low))
   }
 }

@@ -2,7 +2,7 @@
 import random { Rng }
 import ./club { Club, DealBand, Grade, Group, Name, PlacePercent, PlaceRow }
 import ./points { Percent, Points, PointsPerTable, Rounding }
-import ./ranking { Score }
+import ./scores { Score }
 import ./session { Direction, Pair, Session }
 
 pub const most_pairs = 120
@@ -17,7 +17,7 @@ pub fn one_of_each_size() -> List<Draw> {
 
 pub fn Draw.inputs(self) -> (Club, Session) { inputs_for(@seed, @pairs, @is_divided) }
 
-// This can also make a field that's too large to try in every generated test.
+// This can also make a session that's too large to try in every generated test.
 pub fn inputs_for(seed: Int, pairs: Size, is_divided: Bool = false) -> (Club, Session) {
   // Generated seeds are often small, so each number of pairs has clubs of its own.
   var rng = random.new(i128(seed) * (most_pairs + 1) + pairs)

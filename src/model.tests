@@ -5,7 +5,7 @@ import ./contest { Payout, Placing }
 import ./draws { Draw }
 import ./points { ExactPoints, Percent, Points }
 import ./purse { Prize, Purse }
-import ./ranking { Score }
+import ./scores { Score }
 import ./scope { Scope }
 import ./session { Direction, FieldId, Pair, Session }
 
@@ -48,7 +48,7 @@ fn model_scopes(club: Club, session: Session) -> List<Scope> {
 }
 
 // A group's scores, from the highest down.
-fn model_field(session: Session, group: Group, scope: Scope) -> List<Score> {
+fn model_scores(session: Session, group: Group, scope: Scope) -> List<Score> {
   var scores = List<Score>()
   for pair in session.pairs {
     if is_in(pair, group, scope) {
@@ -70,13 +70,13 @@ fn model_payout(club: Club, session: Session, group: Group, scope: Scope) -> Pay
     rate = grade.overall_points_per_table else panic("it's ranked overall")
   }
 
-  half_tables = session.pairs.count(pair => is_at_a_table(pair, group, scope))
+  seated = session.pairs.count(pair => is_at_a_table(pair, group, scope))
   billionths =
-    i128(1_000_000_000) * rate.units * half_tables * deals_percent.units / (1_0000 * 2 * 100_00)
+    i128(1_000_000_000) * rate.units * seated * deals_percent.units / (1_0000 * 2 * 100_00)
   has_minimum = (grade.minimum_award else 0) > 0 and billionths > 0
   :pays(Purse {
     points_per_table: rate,
-    half_tables,
+    half_tables: seated,
     deals_percent,
     full_award: ExactPoints.units(Int(billionths)),
     percents: club.places[club.places.count(row => pairs >= row.from_pairs) - 1].percents,
@@ -112,24 +112,24 @@ fn model_prize(purse: Purse, places: [Int]) -> Prize {
   Prize { percent: Percent.units(pooled), uncapped, points: paid, raised_from }
 }
 
-data Ranking { group: Group, scope: Scope, scores: List<Score>, payout: Payout }
+data ModelContest { group: Group, scope: Scope, scores: List<Score>, payout: Payout }
 
-fn model_rankings(club: Club, session: Session) -> List<Ranking> {
-  model_scopes(club, session).flat_map(scope => club.groups.map(group => Ranking {
+fn model_contests(club: Club, session: Session) -> List<ModelContest> {
+  model_scopes(club, session).flat_map(scope => club.groups.map(group => ModelContest {
     group,
     scope,
-    scores: model_field(session, group, scope),
+    scores: model_scores(session, group, scope),
     payout: model_payout(club, session, group, scope),
   }))
 }
 
-// Goes through the rankings from the top group down, and each pair keeps the best award so far.
-fn model_awards(club: Club, session: Session, rankings: [Ranking]) -> List<Award> {
-  by_group = club.groups.flat_map(group => rankings.filter(held => held.group == group))
+// Goes through the contests from the top group down, and each pair keeps the best award so far.
+fn model_awards(club: Club, session: Session, contests: [ModelContest]) -> List<Award> {
+  by_group = club.groups.flat_map(group => contests.filter(contest => contest.group == group))
   session.pairs.map(pair => {
     var placings = List<Placing>(), best: Points = 0, won_in: Name? = none, won_scope: Scope? = none
-    for held in by_group {
-      Ranking { group, scope, scores, payout } = held
+    for contest in by_group {
+      ModelContest { group, scope, scores, payout } = contest
       if not is_in(pair, group, scope) { continue }
 
       var places = List<Int>()
@@ -158,10 +158,15 @@ fn results_that_match_the_model(draw: Draw) -> Results {
   expect results.deals == session.deals
   expect results.deals_percent == model_deals_percent(club, session)
 
-  rankings = model_rankings(club, session)
-  expect results.contests.map(held => (held.group, held.scope, held.field.scores, held.payout))
-    == rankings.map(held => (held.group.name, held.scope, held.scores.reversed(), held.payout))
-  expect results.awards == model_awards(club, session, rankings)
+  contests = model_contests(club, session)
+  expect results.contests.size == contests.size
+  for at, contest in results.contests {
+    model = contests[at]
+    expect (contest.group, contest.scope, contest.field.scores, contest.payout)
+      == (model.group.name, model.scope, model.scores.reversed(), model.payout)
+  }
+
+  expect results.awards == model_awards(club, session, contests)
   results
 }
 
@@ -169,14 +174,14 @@ test "every award and all of its working match the model" (draw: Draw) {
   _ = results_that_match_the_model(draw)
 }
 
-test "a field of each size matches the model, and those draws reach the hard cases" {
+test "a session of each size matches the model, and those draws reach the hard cases" {
   all = draws.one_of_each_size().map(draw => results_that_match_the_model(draw))
   given = all.flat_map(results => results.awards)
   placings = given.flat_map(award => award.placings)
 
   expect [1, 2, 3, 4, 5, 6].all(groups => given.any(award => award.placings.size == groups))
   expect all.any(results => results.grade.name == "grade 3")
-  expect all.any(results => results.contests.any(held => held.payout is :too_few_deals))
+  expect all.any(results => results.contests.any(contest => contest.payout is :too_few_deals))
   expect given.any(award => award.points > 0 and award.placings.any(own => own.prize is none))
   expect given.any(award => award.won_in is some(group) and group != "Open")
   expect given.any(award => award.won_scope is some(:overall))
@@ -200,7 +205,7 @@ test "a field of each size matches the model, and those draws reach the hard cas
   expect all.any(results => results.grade.minimum_award == 0)
   expect all.any(
     results => (results.grade.minimum_award else 0) > 0
-      and results.contests.any(held => held.payout is :pays(purse) and purse.full_award == 0)
+      and results.contests.any(contest => contest.payout is :pays(purse) and purse.full_award == 0)
   )
 }
 

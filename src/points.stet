@@ -13,12 +13,12 @@ pub type ExactPoints = Decimal(9) where it >= 0
 pub type Rounding = up | down | nearest
 
 // Returns what a place that pays 100% is worth, or none if that's more than an ExactPoints holds.
-// Two pairs make a table, and an odd pair makes half of one.
-pub fn full_award(per_table: PointsPerTable, pairs: Size, deals_percent: Percent) -> ExactPoints? {
-  spec exact = per_table.units * (pairs * 5) * deals_percent.units
+// Two of the `seated` pairs make a table, and an odd pair makes half of one.
+pub fn full_award(per_table: PointsPerTable, seated: Size, deals_percent: Percent) -> ExactPoints? {
+  spec exact = per_table.units * (seated * 5) * deals_percent.units
   claim if result is some(award) { award.units == exact } else { exact > Int.max_value() }
 
-  tenths_of_tables = pairs * 5
+  tenths_of_tables = seated * 5
   product = i128(per_table.units) * tenths_of_tables
   units = try product.checked_mul(deals_percent.units)
   ExactPoints.units(try Int.of(units))

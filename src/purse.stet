@@ -4,11 +4,11 @@ must only panic explicitly
 
 import ./club { PlacePercents }
 import ./points { ExactPoints, Percent, Points, PointsPerTable, Rounding }
-import ./ranking { Standing }
+import ./scores { Standing }
 
 pub data Purse {
   points_per_table: PointsPerTable,
-  half_tables: Size,       // One for each pair that counts toward the full award.
+  half_tables: Size,       // The pairs that are `seated`, each of which makes half a table.
   deals_percent: Percent,  // What the full award was scaled by, for the deals played.
   full_award: ExactPoints,
   percents: PlacePercents,

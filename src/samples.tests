@@ -2,7 +2,7 @@
 import json
 import ./club { Club, Name }
 import ./points { Points, PointsPerTable }
-import ./ranking { Score }
+import ./scores { Score }
 import ./session { Pair, Session }
 
 pub const club_json: [u8] = embed "../example/club.json"

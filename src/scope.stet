@@ -15,7 +15,8 @@ pub fn Scope.ranks(self, pair: Pair) -> Bool {
   }
 }
 
-// Both directions of a section count toward its tables, and so play for the same full award.
+// Whether the pair counts toward the scope's tables, which makes it one of those that are `seated`.
+// Both directions of a section do, and so play for the same full award.
 pub fn Scope.seats(self, pair: Pair) -> Bool {
   match self {
     :field(field) => pair.section == field.section

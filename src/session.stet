@@ -5,7 +5,7 @@ must only panic explicitly
 import json { Json }
 import ./club { Club, Group, Name }
 import ./points { Points }
-import ./ranking { Score }
+import ./scores { Score }
 
 pub data Session {
   grade: Text,  // The name of one of the club's grades.
@@ -41,7 +41,8 @@ pub Direction is Shown {
   }
 }
 
-// A field is a section without directions, or one direction of a section.
+// A field is a section without directions, or one direction of a section. The word "field" always
+// means one of these, except in two names that callers use: `Field` and `Contest.field`.
 pub data FieldId { section: Name? = none, direction: Direction? = none }
 
 pub fn Pair.field(self) -> FieldId { FieldId { section: @section, direction: @direction } }

@@ -26,8 +26,8 @@ type Failure = invalid(Text) | read_failed(Text) | write_failed(Text)
 fn read<T: Json + Owned>(file: cli.File) -> T {
   source = io.reader(file.path()).read_all() catch e { fail Failure.read_failed("{e}") }
   json.decode_strict<T>(source) catch e {
-    field = if e.path.is_empty() { "" } else { "{e.path}: " }
-    fail Failure.invalid("{file.path()}: {field}{e.reason}")
+    location = if e.path.is_empty() { "" } else { "{e.path}: " }
+    fail Failure.invalid("{file.path()}: {location}{e.reason}")
   }
 }
 

@@ -1,4 +1,4 @@
-// Finds where a score stands among the others in a field.
+// Finds where a score stands among the others in a contest.
 
 must only panic explicitly
 
@@ -8,7 +8,8 @@ pub type Score = Decimal(4)
 // Pairs with equal scores occupy the `sharing` places that follow the `ahead` better ones.
 pub data Standing { ahead: Size, sharing: Size }
 
-// The scores of the pairs that compete with each other.
+// One contest's scores, from the lowest up. Despite its name, which callers use, this isn't a field
+// of the session. That's a `FieldId`.
 pub type Field { pub readonly scores: List<Score> }
   claim @scores.is_sorted()
 
