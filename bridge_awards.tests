@@ -1,5 +1,5 @@
 import ./src/scores { Score }
-import ./src/samples { club_with_minimum, pair, sample_club, the_seven }
+import ./tests/samples { club_with_minimum, pair, sample_club, the_seven }
 
 fn club_night(take pairs: List<Pair>) -> Results {
   award_session(sample_club(), Session { grade: "club", deals: 24, pairs })

@@ -1,4 +1,4 @@
-import ./samples { club_json, sample_club }
+import ../tests/samples { club_json, sample_club }
 
 test "a grade is found by its exact name" {
   expect sample_club().grade("championship")?.points_per_table == 0.25

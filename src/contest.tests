@@ -1,4 +1,4 @@
-import ./samples { pair, sample_club }
+import ../tests/samples { pair, sample_club }
 import ./session { FieldId }
 
 const only_field: Scope = :field(FieldId {})

@@ -2,7 +2,7 @@
 // from the library's key.
 import random { Rng }
 import ../bridge_awards { Refusal }
-import ./samples { pair, sample_club }
+import ../tests/samples { pair, sample_club }
 import ./session { Pair, Session }
 
 // Each row has the ways to type one letter. No two rows are alike, though many look it.

@@ -1,4 +1,4 @@
-import ./samples { sample_club }
+import ../tests/samples { sample_club }
 
 fn group_of(first: Points, second: Points) -> Text {
   tables = sample_club()

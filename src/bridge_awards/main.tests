@@ -1,9 +1,10 @@
 // These tests run the real main on a simulated machine.
 import bridge_awards { Group, Name, Pair }
 import server/scenarios { CommandResult, run_command, start_command, write_file }
-import ../draws { Draw }
-import ../samples { chen_apart, club_json, club_with_overall, pair, red_and_blue_json, sample_club }
-import ../samples { session_json, the_seven, two_winners, two_winners_json, with_copy }
+import /tests/draws { Draw }
+import /tests/samples { chen_apart, club_json, club_with_overall, pair, red_and_blue_json }
+import /tests/samples { sample_club, session_json, the_seven, two_winners, two_winners_json }
+import /tests/samples { with_copy }
 
 const expected_report: [u8] = embed "../../example/report.txt"
 

@@ -1,13 +1,8 @@
 // Compares the library with a slow model, which was written from the spec and calls none of it.
-import ../bridge_awards { Award, Results }
-import ./club { Club, Grade, Group, Name }
-import ./contest { Payout, Placing }
+import ../bridge_awards { Award, Club, Direction, ExactPoints, FieldId, Grade, Group, Name, Pair }
+import ../bridge_awards { Payout, Percent, Placing, Points, Prize, Purse, Results, Scope, Score }
+import ../bridge_awards { Session }
 import ./draws { Draw }
-import ./points { ExactPoints, Percent, Points }
-import ./purse { Prize, Purse }
-import ./scores { Score }
-import ./scope { Scope }
-import ./session { Direction, FieldId, Pair, Session }
 
 fn is_at_a_table(pair: Pair, group: Group, scope: Scope) -> Bool {
   if scope is :field(field) and field.section != pair.section { return false }

@@ -1,9 +1,9 @@
 // Makes up clubs and sessions for the generated tests. Every one of them can be awarded.
 import random { Rng }
-import ./club { Club, DealBand, Grade, Group, Name, PlacePercent, PlaceRow }
-import ./points { Percent, Points, PointsPerTable, Rounding }
-import ./scores { Score }
-import ./session { Direction, Pair, Session }
+import ../src/club { Club, DealBand, Grade, Group, Name, PlacePercent, PlaceRow }
+import ../src/points { Percent, Points, PointsPerTable, Rounding }
+import ../src/scores { Score }
+import ../src/session { Direction, Pair, Session }
 
 pub const most_pairs = 120
 

@@ -1,9 +1,9 @@
 // The example's data, for the tests of every module.
 import json
-import ./club { Club, Name }
-import ./points { Points, PointsPerTable }
-import ./scores { Score }
-import ./session { Pair, Session }
+import ../src/club { Club, Name }
+import ../src/points { Points, PointsPerTable }
+import ../src/scores { Score }
+import ../src/session { Pair, Session }
 
 pub const club_json: [u8] = embed "../example/club.json"
 pub const session_json: [u8] = embed "../example/session.json"
