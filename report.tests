@@ -1,10 +1,12 @@
 import ./src/club { Club, Grade, Group, PlaceRow }
 import ./src/scores { Score }
+import ./tests/reports { block, blocks, entries, example_report, report_on, winners }
 import ./tests/samples { club_with_minimum, club_with_overall, pair, red_and_blue, sample_club }
-import ./tests/samples { chen_apart, the_seven, two_winners, with_copy }
+import ./tests/samples { chen_apart, club_night, the_seven, two_winners, with_copy }
 import ./src/session { Pair, Session }
 
-fn report_for(club: Club, deals: Size = 18) -> Text {
+// These five pairs have a tie and negative scores, and are entered out of order.
+fn report_on_five(club: Club, deals: Size = 18) -> Text {
   pairs = [
     pair("Low", -1.5, 900),
     pair("Even", 50, 200),
@@ -12,9 +14,7 @@ fn report_for(club: Club, deals: Size = 18) -> Text {
     pair("Level", 50, 10),
     pair("Last", -2, 200),
   ]
-  text(bridge_awards.award_session(club, Session { grade: "club", deals, pairs })) catch _ {
-    panic("the session is valid")
-  }
+  report_on(club, Session { grade: "club", deals, pairs })
 }
 
 test "the report shows each step, from the highest score down" {
@@ -23,7 +23,7 @@ test "the report shows each step, from the highest score down" {
     grades: [Grade { name: "club", points_per_table: 0.125, cap: 0.20 }],
   }
 
-  expect report_for(capped) == """
+  expect report_on_five(capped) == """
     Grade: club
     Deals: 18
 
@@ -63,7 +63,7 @@ test "the report shows each step, from the highest score down" {
 }
 
 test "the report says why a short session gives nothing" {
-  expect report_for(sample_club(), deals: 11)
+  expect report_on_five(sample_club(), deals: 11)
     .contains("Group A: 5 pairs\n  No awards: too few deals were played\n")
 }
 
@@ -75,13 +75,12 @@ test "the report describes a group with no cap and no paid places" {
     rounding: :down,
   }
 
-  expect report_for(bare).contains("  Places pay: nothing\n  Awards are rounded down\n")
+  expect report_on_five(bare).contains("  Places pay: nothing\n  Awards are rounded down\n")
 }
 
 test "a name can't add a line to the report" {
-  session = Session { grade: "club", deals: 24, pairs: [pair("Ann\nBob: 9.00", 50, 900)] }
-  expect text(bridge_awards.award_session(sample_club(), session))
-    .contains("\nAnn\u{FFFD}Bob: 9.00 (group A")
+  session = club_night([pair("Ann\nBob: 9.00", 50, 900)])
+  expect report_on(sample_club(), session).contains("\nAnn\u{FFFD}Bob: 9.00 (group A")
 }
 
 // Returns a report in which the only grade, group, section and pair all have this name.
@@ -94,11 +93,11 @@ fn report_naming(name: Str) -> Text {
     places: [PlaceRow { from_pairs: 1, percents: [100] }],
   }
 
-  text(bridge_awards.award_session(club, Session {
+  report_on(club, Session {
     grade: name,
     deals: 24,
     pairs: [Pair { ..pair(name, 50, 0), section: name }],
-  }))
+  })
 }
 
 test "a control character in any kind of name is replaced" {
@@ -109,15 +108,14 @@ test "a control character in any kind of name is replaced" {
 test "the report names the club's rounding" {
   (rounding, words): (Rounding, Str) =
     each((:up, "up"), (:down, "down"), (:nearest, "to the nearest hundredth"))
-  expect report_for(Club { ..sample_club(), rounding })
+  expect report_on_five(Club { ..sample_club(), rounding })
     .contains("\n  Awards are rounded {words}, and capped at 1.50\n")
 }
 
 test "a large field is counted in the same way, whether it's odd or even" {
   (size, tables): (Size, Str) = each((2000, "1000"), (2001, "1000.5"))
   pairs = List.filled_by(size, index => pair("pair {index}", 50, 900))
-  report =
-    text(bridge_awards.award_session(sample_club(), Session { grade: "club", deals: 24, pairs }))
+  report = report_on(sample_club(), club_night(pairs))
   expect report.lines()[3] == "Group A: {size} pairs"
   expect report.lines()[4].starts_with("  Full award: 0.1 a table x {tables} tables x ")
 }
@@ -130,7 +128,7 @@ test "a group's working doesn't depend on the percentage that's beside it in the
 }
 
 test "a single field is also ranked overall, where the cap still applies" {
-  report = text(bridge_awards.award_session(club_with_overall(0.50), the_seven()))
+  report = report_on(club_with_overall(0.50), the_seven())
   expect entries(report) == [
     "Chen & Diaz (group B, score 62.5): 1.50 from group A (overall)",
     "Adams & Baker (group A, score 58.33): 1.05 from group A (overall)",
@@ -140,17 +138,17 @@ test "a single field is also ranked overall, where the cap still applies" {
     "Evans & Fofana (group A, score 41.67): 0.00",
     "Meyer & Novak (group C, score 31.26): 0.00",
   ]
-  expect report.split_text("\n\n").has("""
+  expect block(report, "Chen") == """
     Chen & Diaz (group B, score 62.5): 1.50 from group A (overall)
       A: place 1, 100% of the full award comes to 0.35
       A (overall): place 1, 100% of the full award comes to 1.75, capped at 1.50
       B: place 1, 100% of the full award comes to 0.20
       B (overall): place 1, 100% of the full award comes to 1.00
-    """)
+    """
 }
 
 test "two directions have their own winners and places, and share their tables" {
-  report = text(bridge_awards.award_session(sample_club(), two_winners()))
+  report = report_on(sample_club(), two_winners())
   expect report.lines()
       .filter(line => ["Group", "  Full", "  Places", "  No"].any(start => line.starts_with(start)))
       .join("\n")
@@ -196,7 +194,7 @@ test "a pair takes an overall award only if it's more than its field's" {
     "Evans & Fofana (group A, score 41.67): 0.00",
     "Meyer & Novak (group C, score 31.26): 0.00",
   ]
-  expect report.split_text("\n\n").has("""
+  expect block(report, "Ito") == """
     Ito & Jones (group C, score 52.08): 0.14 from group B (overall)
       A (NS): place 3, unpaid
       A (overall): place 4, unpaid
@@ -204,7 +202,7 @@ test "a pair takes an overall award only if it's more than its field's" {
       B (overall): place 2, 70% of the full award comes to 0.14
       C (NS): place 1, but the group gives no awards
       C (overall): place 1, but the group gives no awards
-    """)
+    """
 }
 
 test "sections with and without directions meet overall" {
@@ -212,20 +210,16 @@ test "sections with and without directions meet overall" {
   expect results.awards[..2].map(award => award.placings[0].points()) == [0.14, 0.14]
 
   report = text(results)
-  expect report.split_text("\n\n")
-      .filter(block => block.starts_with("Group A"))
-      .map(block => block.lines()[..2].join("\n"))
-      .join("\n")
-    == """
-      Group A (section Red): 4 pairs
-        Full award: 0.1 a table x 2 tables x 80% for the deals = 0.16
-      Group A (section Blue, NS): 3 pairs
-        Full award: 0.1 a table x 3 tables x 80% for the deals = 0.24
-      Group A (section Blue, EW): 3 pairs
-        Full award: 0.1 a table x 3 tables x 80% for the deals = 0.24
-      Group A (overall): 10 pairs
-        Full award: 0.1 a table x 5 tables x 80% for the deals = 0.4
-      """
+  expect blocks(report, "Group A").map(contest => contest.lines()[..2].join("\n")).join("\n") == """
+    Group A (section Red): 4 pairs
+      Full award: 0.1 a table x 2 tables x 80% for the deals = 0.16
+    Group A (section Blue, NS): 3 pairs
+      Full award: 0.1 a table x 3 tables x 80% for the deals = 0.24
+    Group A (section Blue, EW): 3 pairs
+      Full award: 0.1 a table x 3 tables x 80% for the deals = 0.24
+    Group A (overall): 10 pairs
+      Full award: 0.1 a table x 5 tables x 80% for the deals = 0.4
+    """
   expect entries(report) == [
     "R1 (group A, score 60): 0.29 from group A (overall)",
     "R2 (group A, score 60): 0.29 from group A (overall)",
@@ -252,8 +246,7 @@ fn red_and_blue_winners(red: [Score], blue: [Score]) -> List<Text> {
     pairs.push(Pair { ..pair("B{at + 1}", score, 600), section: "Blue" })
   }
 
-  session = Session { grade: "club", deals: 24, pairs }
-  report = text(bridge_awards.award_session(club_with_overall(0.20), session))
+  report = report_on(club_with_overall(0.20), club_night(pairs))
   [block(report, "R1 ").lines()[0], block(report, "B1 ").lines()[0]]
 }
 
@@ -274,19 +267,17 @@ test "overall awards compare scores as they're given, whatever their scale" {
 }
 
 test "a session with no pairs has one empty field, and any overall" {
-  nobody = Session { grade: "club", deals: 24, pairs: [] }
   (club, labels): (Club, List<Str>) =
     each((sample_club(), [""]), (club_with_overall(0.10), ["", " (overall)"]))
-  blocks = labels.flat_map(label => ["A", "B", "C"].map(group => {
+  empty = labels.flat_map(label => ["A", "B", "C"].map(group => {
     "\nGroup {group}{label}: 0 pairs\n  No awards: the group is below the minimum size\n"
   }))
 
-  expect text(bridge_awards.award_session(club, nobody))
-    == "Grade: club\nDeals: 24\n" + blocks.join("")
+  expect report_on(club, club_night([])) == "Grade: club\nDeals: 24\n" + empty.join("")
 }
 
 test "small awards are raised to the minimum" {
-  report = text(bridge_awards.award_session(club_with_minimum(0.25), the_seven()))
+  report = report_on(club_with_minimum(0.25), the_seven())
   expect winners(report) == [
     "Chen & Diaz (group B, score 62.5): 0.35 from group A",
     "Adams & Baker (group A, score 58.33): 0.25 from group A",
@@ -312,7 +303,7 @@ test "small awards are raised to the minimum" {
 }
 
 test "a share that's exactly the minimum isn't called raised" {
-  report = text(bridge_awards.award_session(club_with_minimum(0.21), the_seven()))
+  report = report_on(club_with_minimum(0.21), the_seven())
   expect winners(report) == [
     "Chen & Diaz (group B, score 62.5): 0.35 from group A",
     "Adams & Baker (group A, score 58.33): 0.21 from group A",
@@ -325,7 +316,7 @@ test "a share that's exactly the minimum isn't called raised" {
 test "both pairs in a tie for the last paid place get the whole minimum" {
   var session = the_seven()
   session.pairs[5].score = 52.08
-  report = text(bridge_awards.award_session(club_with_minimum(0.10), session))
+  report = report_on(club_with_minimum(0.10), session)
   expect winners(report) == [
     "Chen & Diaz (group B, score 62.5): 0.35 from group A",
     "Adams & Baker (group A, score 58.33): 0.21 from group A",
@@ -340,7 +331,7 @@ test "both pairs in a tie for the last paid place get the whole minimum" {
 test "the minimum applies in each field, and overall unless the full award there is 0" {
   var club = club_with_minimum(0.30)
   club.grades[0].overall_points_per_table = 0.10
-  report = text(bridge_awards.award_session(club, two_winners()))
+  report = report_on(club, two_winners())
   expect winners(report) == [
     "Chen & Diaz (group B, score 62.5): 0.35 from group A (NS)",
     "Adams & Baker (group A, score 58.33): 0.30 from group A (NS)",
@@ -353,7 +344,7 @@ test "the minimum applies in each field, and overall unless the full award there
   ]
 
   club.grades[0].overall_points_per_table = 0
-  unrated = text(bridge_awards.award_session(club, two_winners()))
+  unrated = report_on(club, two_winners())
   expect winners(unrated) == winners(report).filter(entry => not entry.starts_with("Ito"))
   for group in ["A", "B", "C"] {
     expect not block(unrated, "Group {group} (overall)").contains("Minimum award")
@@ -363,7 +354,7 @@ test "the minimum applies in each field, and overall unless the full award there
 test "shares that round to nothing are raised" {
   var club = club_with_minimum(0.05)
   club.grades[0].points_per_table = 0.001
-  report = text(bridge_awards.award_session(club, the_seven()))
+  report = report_on(club, the_seven())
   expect winners(report) == [
     "Chen & Diaz (group B, score 62.5): 0.05 from group A",
     "Adams & Baker (group A, score 58.33): 0.05 from group A",
@@ -376,7 +367,7 @@ test "shares that round to nothing are raised" {
 
 test "a short night pays the whole minimum, and one that's too short pays nothing" {
   club = club_with_minimum(0.25)
-  short = text(bridge_awards.award_session(club, Session { ..the_seven(), deals: 12 }))
+  short = report_on(club, Session { ..the_seven(), deals: 12 })
   expect winners(short) == [
     "Chen & Diaz (group B, score 62.5): 0.25 from group A",
     "Adams & Baker (group A, score 58.33): 0.25 from group A",
@@ -384,14 +375,14 @@ test "a short night pays the whole minimum, and one that's too short pays nothin
     "Ito & Jones (group C, score 52.08): 0.25 from group B",
   ]
 
-  too_short = text(bridge_awards.award_session(club, Session { ..the_seven(), deals: 11 }))
+  too_short = report_on(club, Session { ..the_seven(), deals: 11 })
   expect winners(too_short).is_empty() and not too_short.contains("Minimum award")
 }
 
 test "the working shows a cap that's below the minimum" {
   var club = club_with_minimum(0.60)
   club.groups[1].cap = 0.50
-  expect block(text(bridge_awards.award_session(club, the_seven())), "Ito") == """
+  expect block(report_on(club, the_seven()), "Ito") == """
     Ito & Jones (group C, score 52.08): 0.50 from group B
       A: place 4, unpaid
       B: place 2, 70% of the full award comes to 0.14, raised to 0.60, capped at 0.50
@@ -400,7 +391,7 @@ test "the working shows a cap that's below the minimum" {
 }
 
 test "a minimum may equal its grade's cap" {
-  expect winners(text(bridge_awards.award_session(club_with_minimum(1.50), the_seven()))) == [
+  expect winners(report_on(club_with_minimum(1.50), the_seven())) == [
     "Chen & Diaz (group B, score 62.5): 1.50 from group A",
     "Adams & Baker (group A, score 58.33): 1.50 from group A",
     "Gupta & Haas (group A, score 58.33): 1.50 from group A",
@@ -413,8 +404,7 @@ test "a group's cap may be below the minimum, and then the cap wins" {
     7,
     i => pair("P{i + 1}", Score.units((60 - i) * 1_0000), if i < 4 { 200 } else { 10 }),
   )
-  session = Session { grade: "club", deals: 24, pairs }
-  report = text(bridge_awards.award_session(club_with_minimum(0.60), session))
+  report = report_on(club_with_minimum(0.60), club_night(pairs))
   expect winners(report) == [
     "P1 (group B, score 60): 0.60 from group A",
     "P2 (group B, score 59): 0.60 from group A",
@@ -426,7 +416,7 @@ test "a group's cap may be below the minimum, and then the cap wins" {
 }
 
 test "a contest whose row pays no places shows the minimum, and gives it to nobody" {
-  report = report_for(Club {
+  report = report_on_five(Club {
     ..club_with_minimum(0.25),
     places: [PlaceRow { from_pairs: 1, percents: [] }],
   })
@@ -437,7 +427,7 @@ test "a contest whose row pays no places shows the minimum, and gives it to nobo
 
 test "swapped partners or a dropped accent make another pair" {
   swapped = with_copy(the_seven(), "Chen & Diaz", "Diaz & Chen")
-  expect winners(text(bridge_awards.award_session(sample_club(), swapped))) == [
+  expect winners(report_on(sample_club(), swapped)) == [
     "Chen & Diaz (group B, score 62.5): 0.34 from group A",
     "Diaz & Chen (group B, score 62.5): 0.34 from group A",
     "Adams & Baker (group A, score 58.33): 0.10 from group A",
@@ -445,7 +435,7 @@ test "swapped partners or a dropped accent make another pair" {
   ]
 
   unaccented = with_copy(the_seven(), "Khan & López", "Khan & Lopez")
-  expect winners(text(bridge_awards.award_session(sample_club(), unaccented))) == [
+  expect winners(report_on(sample_club(), unaccented)) == [
     "Chen & Diaz (group B, score 62.5): 0.40 from group A",
     "Adams & Baker (group A, score 58.33): 0.24 from group A",
     "Gupta & Haas (group A, score 58.33): 0.24 from group A",
@@ -455,7 +445,7 @@ test "swapped partners or a dropped accent make another pair" {
 
 test "a section that's spelled the same each time keeps its stray space" {
   session = chen_apart(the_seven(), "Red ", "Red ")
-  expect winners(text(bridge_awards.award_session(sample_club(), session))) == [
+  expect winners(report_on(sample_club(), session)) == [
     "Chen & Diaz (group B, score 62.5): 0.35 from group A (section Red )",
     "Adams & Baker (group A, score 58.33): 0.21 from group A (section Red )",
     "Gupta & Haas (group A, score 58.33): 0.21 from group A (section Red )",
@@ -466,7 +456,7 @@ test "a section that's spelled the same each time keeps its stray space" {
 test "a full award just within the limit is held to the cap in each direction" {
   var club = sample_club()
   club.grades[0].points_per_table = 2_000_000_000
-  expect winners(text(bridge_awards.award_session(club, two_winners()))) == [
+  expect winners(report_on(club, two_winners())) == [
     "Chen & Diaz (group B, score 62.5): 1.50 from group A (NS)",
     "Adams & Baker (group A, score 58.33): 1.50 from group A (NS)",
     "Gupta & Haas (group A, score 58.33): 1.50 from group A (EW)",
@@ -476,14 +466,13 @@ test "a full award just within the limit is held to the cap in each direction" {
 test "grades whose names differ only in capitals are two grades" {
   var club = sample_club()
   club.grades.push(Grade { name: "Club", points_per_table: 0.20 })
-  expect winners(text(bridge_awards.award_session(club, Session { ..the_seven(), grade: "Club" })))
-    == [
-      "Chen & Diaz (group B, score 62.5): 0.70 from group A",
-      "Adams & Baker (group A, score 58.33): 0.42 from group A",
-      "Gupta & Haas (group A, score 58.33): 0.42 from group A",
-      "Ito & Jones (group C, score 52.08): 0.28 from group B",
-    ]
-  expect text(bridge_awards.award_session(club, the_seven())) == example_report()
+  expect winners(report_on(club, Session { ..the_seven(), grade: "Club" })) == [
+    "Chen & Diaz (group B, score 62.5): 0.70 from group A",
+    "Adams & Baker (group A, score 58.33): 0.42 from group A",
+    "Gupta & Haas (group A, score 58.33): 0.42 from group A",
+    "Ito & Jones (group C, score 52.08): 0.28 from group B",
+  ]
+  expect report_on(club, the_seven()) == example_report()
 }
 
 test "paid places beyond the last pair go to nobody" {
@@ -493,7 +482,7 @@ test "paid places beyond the last pair go to nobody" {
   }
 
   pairs = [pair("Ann", 50, 0), pair("Bob", 50, 0), pair("Cy", 50, 0)]
-  report = text(bridge_awards.award_session(club, Session { grade: "club", deals: 24, pairs }))
+  report = report_on(club, club_night(pairs))
   for name in ["Ann", "Bob", "Cy"] {
     expect block(report, name).lines()[..2] == [
       "{name} (group C, score 50): 0.11 from group A",
@@ -501,21 +490,3 @@ test "paid places beyond the last pair go to nobody" {
     ]
   }
 }
-
-fn example_report() -> Text {
-  text(bridge_awards.award_session(sample_club(), the_seven()))
-}
-
-// The group's block or the pair's entry that begins with `start`.
-fn block(report: Str, start: Str) -> Text {
-  report.split_text("\n\n").first_where(lines => lines.starts_with(start))
-    else panic("the report has it")
-}
-
-// The first line of each entry whose award isn't 0.00.
-fn winners(report: Str) -> List<Str> {
-  entries(report).filter(line => not line.ends_with(": 0.00"))
-}
-
-// The first line of each pair's entry.
-fn entries(report: Str) -> List<Str> { report.lines().filter(line => line.contains(", score ")) }

@@ -46,6 +46,9 @@ pub fn the_seven() -> Session { read_session(session_json) }
 pub fn two_winners() -> Session { read_session(two_winners_json) }
 pub fn red_and_blue() -> Session { read_session(red_and_blue_json) }
 
+// A session of the club grade, which is long enough to pay in full.
+pub fn club_night(take pairs: List<Pair>) -> Session { Session { grade: "club", deals: 24, pairs } }
+
 // Puts Chen in the section `chens`, and every other pair in `others`.
 pub fn chen_apart(session: Session, others: Name, chens: Name) -> Session {
   pairs = session.pairs.map(entry => {

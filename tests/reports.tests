@@ -1,0 +1,28 @@
+// Makes a report, and picks out the parts of it that a test looks at.
+import ../bridge_awards { Club, Session }
+import ../report
+import ./samples { sample_club, the_seven }
+
+pub fn report_on(club: Club, session: Session) -> Text {
+  report.text(bridge_awards.award_session(club, session))
+}
+
+pub fn example_report() -> Text { report_on(sample_club(), the_seven()) }
+
+// Each contest's block or pair's entry that begins with `start`.
+pub fn blocks(text: Str, start: Str) -> List<Str> {
+  text.trim_end().split_text("\n\n").filter(lines => lines.starts_with(start))
+}
+
+// The first of those.
+pub fn block(text: Str, start: Str) -> Text {
+  blocks(text, start).first() else panic("the report has it")
+}
+
+// The first line of each pair's entry.
+pub fn entries(text: Str) -> List<Str> { text.lines().filter(line => line.contains(", score ")) }
+
+// The first line of each entry whose award isn't 0.00.
+pub fn winners(text: Str) -> List<Str> {
+  entries(text).filter(line => not line.ends_with(": 0.00"))
+}
