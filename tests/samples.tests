@@ -3,7 +3,7 @@ import json
 import ../src/club { Club, Name }
 import ../src/points { Points, PointsPerTable }
 import ../src/scores { Score }
-import ../src/session { Pair, Session }
+import ../src/session { Deals, Pair, Session }
 
 pub const club_json: [u8] = embed "../example/club.json"
 pub const session_json: [u8] = embed "../example/session.json"
@@ -46,8 +46,22 @@ pub fn the_seven() -> Session { read_session(session_json) }
 pub fn two_winners() -> Session { read_session(two_winners_json) }
 pub fn red_and_blue() -> Session { read_session(red_and_blue_json) }
 
+// These five pairs have a tie and negative scores, and are entered out of order.
+pub fn the_five(deals: Deals = 18) -> Session {
+  pairs = [
+    pair("Low", -1.5, 900),
+    pair("Even", 50, 200),
+    pair("Top", 61.25, 900),
+    pair("Level", 50, 10),
+    pair("Last", -2, 200),
+  ]
+  Session { grade: "club", deals, pairs }
+}
+
 // A session of the club grade, which is long enough to pay in full.
 pub fn club_night(take pairs: List<Pair>) -> Session { Session { grade: "club", deals: 24, pairs } }
+
+pub fn in_section(section: Name, entry: Pair) -> Pair { Pair { ..entry, section } }
 
 // Puts Chen in the section `chens`, and every other pair in `others`.
 pub fn chen_apart(session: Session, others: Name, chens: Name) -> Session {

@@ -1,7 +1,15 @@
-// Makes a report, and picks out the parts of it that a test looks at.
-import ../bridge_awards { Club, Session }
+// Awards a session, and picks out the parts of its results or its report that a test looks at.
+import ../bridge_awards { Club, Pair, Points, Results, Session }
 import ../report
-import ./samples { sample_club, the_seven }
+import ./samples { club_night, sample_club, the_seven }
+
+// The example club's results for a club night with these pairs.
+pub fn results_for(pairs: [Pair]) -> Results {
+  bridge_awards.award_session(sample_club(), club_night(pairs))
+}
+
+// What each pair receives, in the order that they were given.
+pub fn paid(results: Results) -> List<Points> { results.awards.map(award => award.points) }
 
 pub fn report_on(club: Club, session: Session) -> Text {
   report.text(bridge_awards.award_session(club, session))

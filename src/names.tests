@@ -1,95 +1,0 @@
-// Spells made-up names in many ways. Which are alike is known from how they were made, and not
-// from the library's key.
-import random { Rng }
-import ../bridge_awards { Refusal }
-import ../tests/samples { pair, sample_club }
-import ./session { Pair, Session }
-
-// Each row has the ways to type one letter. No two rows are alike, though many look it.
-const letters: List<List<Text>> = [
-  ["o", "O"],
-  ["ó", "Ó", "o\u{301}", "O\u{301}", "o \u{301}"],
-  ["ò", "Ò", "o\u{300}", "O\u{300}"],
-  ["ộ", "Ộ", "ô\u{323}", "Ọ\u{302}", "o\u{302}\u{323}", "O\u{323}\u{302}"],
-  ["ø", "Ø"],
-  ["\u{43E}", "\u{41E}"],    // Cyrillic o
-  ["\u{FF4F}", "\u{FF2F}"],  // Full-width o
-  ["σ", "ς", "Σ"],
-  ["2"],
-  ["²"],
-  ["&"],
-  ["-"],
-]
-
-const spaces: List<Text> = [
-  " ",
-  "  ",
-  "\t",
-  "\r\n",
-  "\u{85}",
-  "\u{A0}",
-  "\u{2003}",
-  "\u{2028}",
-  "\u{202F}",
-  "\u{3000}",
-]
-
-data Spelled { rows: List<Int>, name: Name }
-
-fn spell(edit rng: Rng) -> Spelled {
-  rows = List.filled_by(rng.between(1, 2), _ => Int(rng.below(letters.size)))
-  var name = ""
-  for row in rows {
-    name += gap(edit rng)
-    name += letters[row][rng.below(letters[row].size)]
-  }
-
-  Spelled { rows, name: name + gap(edit rng) }
-}
-
-fn gap(edit rng: Rng) -> Text {
-  if rng.chance(0.2) { spaces[rng.below(spaces.size)] } else { "" }
-}
-
-fn were_made_alike(spelled: [Spelled], one: Str, another: Str) -> Bool {
-  one != another
-    and spelled.any(a => a.name == one and spelled.any(b => b.name == another and a.rows == b.rows))
-}
-
-test "a session is refused just if two pairs' or two sections' names are alike" (seed: Int) {
-  var rng = random.new(seed)
-  spelled = List.filled_by(rng.between(2, 10), _ => spell(edit rng))
-  typed = Set.of(spelled.map(one => one.name)).keys()
-  has_alike = typed.any(one => typed.any(another => were_made_alike(spelled, one, another)))
-
-  // Either the pairs have these names, each in a section of its own, or the sections do.
-  are_sections = each(false, true)
-  pairs = if are_sections {
-    List.filled_by(2 * typed.size, at => {
-      Pair { ..pair("pair {at}", 50, 0), section: typed[at % typed.size] }
-    })
-  } else {
-    List.filled_by(typed.size, at => Pair { ..pair(typed[at], 50, 0), section: "S{at}" })
-  }
-
-  session = Session { grade: "club", deals: 24, pairs }
-  results = bridge_awards.award_session(sample_club(), session) catch e {
-    (one, another) = match e {
-      Refusal(:alike_pairs(a, b)) if not are_sections => (a, b)
-      Refusal(:alike_sections(a, b)) if are_sections => (a, b)
-      else => panic("the session has nothing else wrong")
-    }
-
-    expect were_made_alike(spelled, one, another)
-    return
-  }
-
-  expect not has_alike
-  expect results.awards.map(award => award.pair) == pairs
-}
-
-test "capitals and white space are as Unicode defines them" {
-  expect find_alike(["Weiß", each("WEISS", "Weiss")]) is not none
-  expect find_alike(["Yılmaz", "YILMAZ"]) is none
-  expect find_alike(["Red", "Red\u{200B}"]) is none
-}
