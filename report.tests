@@ -1,5 +1,5 @@
 // The report's wording and layout. The rules of the awards are tested by subject in tests/.
-import ./bridge_awards { Club, Grade, Group, Pair, PlaceRow, Session }
+import ./bridge_awards { Club, Grade, Group, PlaceRow, Session }
 import ./tests/outcomes { report_on }
 import ./tests/samples { club_night, club_with_overall, pair, sample_club, the_five }
 
@@ -79,11 +79,7 @@ fn report_naming(name: Str) -> Text {
     places: [PlaceRow { from_pairs: 1, percents: [100] }],
   }
 
-  report_on(club, Session {
-    grade: name,
-    deals: 24,
-    pairs: [Pair { ..pair(name, 50, 0), section: name }],
-  })
+  report_on(club, Session { grade: name, deals: 24, pairs: [pair(name, 50, 0, section: name)] })
 }
 
 test "a control character in any kind of name is replaced" {

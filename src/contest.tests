@@ -20,8 +20,8 @@ fn six_pairs(deals: Size = 24) -> Session {
 }
 
 fn contest_in(group: Size, session: Session) -> Contest {
-  tables = sample_club()
-  Contest(tables, tables.grades[0], tables.groups[group], only_field, session)
+  club = sample_club()
+  Contest(club, club.grades[0], club.groups[group], only_field, session)
 }
 
 test "a group is scaled by its own tables, and includes the pairs from below" {
@@ -76,19 +76,19 @@ test "only a group that gives awards is refused, and only above the limit" {
   // Six pairs make three tables, so these come to 9,223,372,036.8546 and 9,223,372,036.8549.
   largest = Grade { name: "club", points_per_table: 3_074_457_345.6182 }
   too_large = Grade { name: "club", points_per_table: 3_074_457_345.6183 }
-  tables = sample_club()
-  [open, _, novices] = tables.groups else panic("the example has three groups")
+  club = sample_club()
+  [open, _, novices] = club.groups else panic("the example has three groups")
 
-  expect Contest(tables, largest, open, only_field, six_pairs()).placing(60).points()
+  expect Contest(club, largest, open, only_field, six_pairs()).placing(60).points()
     == 9_223_372_036.85
-  expect Contest(tables, too_large, open, only_field, six_pairs()) fails TooLarge {
+  expect Contest(club, too_large, open, only_field, six_pairs()) fails TooLarge {
     group: "A",
     scope: only_field,
   }
 
-  expect Contest(tables, too_large, open, only_field, six_pairs(deals: 11)).payout is :too_few_deals
+  expect Contest(club, too_large, open, only_field, six_pairs(deals: 11)).payout is :too_few_deals
   expect Contest(
-    tables,
+    club,
     Grade { ..largest, points_per_table: 900_000_000_000 },
     novices,
     only_field,

@@ -1,9 +1,9 @@
 import ../tests/samples { sample_club }
 
 fn group_of(first: Points, second: Points) -> Text {
-  tables = sample_club()
+  club = sample_club()
   pair = Pair { name: "pair", score: 50, experience: [first, second] }
-  tables.groups[pair.own_group(tables)].name
+  club.groups[pair.own_group(club)].name
 }
 
 test "the more experienced player decides the group" {

@@ -1,7 +1,7 @@
 // Sections and directions, which divide a session into fields that are ranked apart.
 import ../bridge_awards { FieldId, Name, Score }
 import ./outcomes { entries, paid, report_on, results_for }
-import ./samples { in_section, pair, sample_club, two_winners }
+import ./samples { pair, sample_club, two_winners }
 
 test "two directions have their own winners and places, and share their tables" {
   report = report_on(sample_club(), two_winners())
@@ -39,7 +39,7 @@ test "two directions have their own winners and places, and share their tables" 
 test "each section is ranked apart, and a name that isn't alike makes another section" {
   sections: List<Name> = ["Red", each("Blue", "Réd", "Red.")]
   results = results_for(List.filled_by(7, i => {
-    in_section(sections[i % 2], pair("pair {i}", Score.units(-i), 900))
+    pair("pair {i}", Score.units(-i), 900, section: sections[i % 2])
   }))
 
   expect paid(results) == [0.20, 0.15, 0.14, 0, 0, 0, 0]

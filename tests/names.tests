@@ -3,7 +3,7 @@ import random { Rng }
 import ../bridge_awards { Grade, Name, Pair, Refusal, Session }
 import ../src/names { find_alike }
 import ./outcomes { example_report, report_on, results_for, winners }
-import ./samples { chen_apart, in_section, pair, sample_club, the_seven, with_copy }
+import ./samples { in_sections, pair, sample_club, the_seven, with_copy }
 
 test "swapped partners or a dropped accent make another pair" {
   swapped = with_copy(the_seven(), "Chen & Diaz", "Diaz & Chen")
@@ -24,7 +24,7 @@ test "swapped partners or a dropped accent make another pair" {
 }
 
 test "a section that's spelled the same each time keeps its stray space" {
-  session = chen_apart(the_seven(), "Red ", "Red ")
+  session = in_sections(the_seven(), _ => "Red ")
   expect winners(report_on(sample_club(), session)) == [
     "Chen & Diaz (group B, score 62.5): 0.35 from group A (section Red )",
     "Adams & Baker (group A, score 58.33): 0.21 from group A (section Red )",
@@ -34,7 +34,7 @@ test "a section that's spelled the same each time keeps its stray space" {
 }
 
 test "a pair's name may be like a section's" {
-  expect results_for([in_section("Red", pair("red", 50, 0))]).awards.size == 1
+  expect results_for([pair("red", 50, 0, section: "Red")]).awards.size == 1
 }
 
 test "grades whose names differ only in capitals are two grades" {
@@ -118,11 +118,9 @@ test "a session is refused just if two pairs' or two sections' names are alike" 
   // Either the pairs have these names, each in a section of its own, or the sections do.
   are_sections = each(false, true)
   pairs = if are_sections {
-    List.filled_by(2 * typed.size, at => {
-      Pair { ..pair("pair {at}", 50, 0), section: typed[at % typed.size] }
-    })
+    List.filled_by(2 * typed.size, at => pair("pair {at}", 50, 0, section: typed[at % typed.size]))
   } else {
-    List.filled_by(typed.size, at => Pair { ..pair(typed[at], 50, 0), section: "S{at}" })
+    List.filled_by(typed.size, at => pair(typed[at], 50, 0, section: "S{at}"))
   }
 
   results = results_for(pairs) catch e {

@@ -1,5 +1,5 @@
 // Overall awards, for which the whole session is ranked together.
-import ../bridge_awards { Pair, Score }
+import ../bridge_awards { Score }
 import ../report
 import ./outcomes { block, blocks, entries, report_on }
 import ./samples { club_night, club_with_overall, pair, red_and_blue, the_seven, two_winners }
@@ -82,15 +82,8 @@ test "sections with and without directions meet overall" {
 
 // Returns the entries of the two sections' winners, in README.md's example of one scale.
 fn red_and_blue_winners(red: [Score], blue: [Score]) -> List<Text> {
-  var pairs = List<Pair>()
-  for at, score in red {
-    pairs.push(Pair { ..pair("R{at + 1}", score, 600), section: "Red" })
-  }
-
-  for at, score in blue {
-    pairs.push(Pair { ..pair("B{at + 1}", score, 600), section: "Blue" })
-  }
-
+  pairs = List.filled_by(red.size, at => pair("R{at + 1}", red[at], 600, section: "Red"))
+    + List.filled_by(blue.size, at => pair("B{at + 1}", blue[at], 600, section: "Blue"))
   printed = report_on(club_with_overall(0.20), club_night(pairs))
   [block(printed, "R1 ").lines()[0], block(printed, "B1 ").lines()[0]]
 }

@@ -2,7 +2,7 @@
 // tests have their words and their order.
 import ../bridge_awards { Club, FieldId, Grade, Pair, Session, TooLarge }
 import ./outcomes { results_for }
-import ./samples { club_night, in_section, pair, sample_club }
+import ./samples { club_night, pair, sample_club }
 
 test "a session is refused for an unknown grade, a repeated pair or an enormous award" {
   expect bridge_awards.award_session(sample_club(), Session {
@@ -28,13 +28,13 @@ test "a session is refused for an unknown grade, a repeated pair or an enormous 
 }
 
 test "if one pair has a section, they all need one" {
-  pairs: List<Pair> = [in_section("Red", pair("x", 50, 0)), pair("y", 50, 0)]
+  pairs: List<Pair> = [pair("x", 50, 0, section: "Red"), pair("y", 50, 0)]
   expect results_for(each(pairs, pairs.reversed())) fails :missing_section("y")
 }
 
 test "a section can't borrow its other direction from another section" {
   expect results_for([
-    Pair { ..pair("x", 50, 0), section: "Red", direction: :north_south },
-    Pair { ..pair("y", 50, 0), section: "Blue", direction: :east_west },
+    pair("x", 50, 0, section: "Red", direction: :north_south),
+    pair("y", 50, 0, section: "Blue", direction: :east_west),
   ]) fails :empty_direction(some("Red"), :east_west)
 }

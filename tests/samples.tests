@@ -3,7 +3,7 @@ import json
 import ../src/club { Club, Name }
 import ../src/points { Points, PointsPerTable }
 import ../src/scores { Score }
-import ../src/session { Deals, Pair, Session }
+import ../src/session { Deals, Direction, Pair, Session }
 
 pub const club_json: [u8] = embed "../example/club.json"
 pub const session_json: [u8] = embed "../example/session.json"
@@ -30,16 +30,16 @@ pub fn sample_club() -> Club {
 
 // The example's club, with an overall rate on the club grade.
 pub fn club_with_overall(rate: PointsPerTable) -> Club {
-  var tables = sample_club()
-  tables.grades[0].overall_points_per_table = rate
-  tables
+  var club = sample_club()
+  club.grades[0].overall_points_per_table = rate
+  club
 }
 
 // The example's club, with a minimum award on the club grade.
 pub fn club_with_minimum(minimum: Points) -> Club {
-  var tables = sample_club()
-  tables.grades[0].minimum_award = minimum
-  tables
+  var club = sample_club()
+  club.grades[0].minimum_award = minimum
+  club
 }
 
 pub fn the_seven() -> Session { read_session(session_json) }
@@ -61,14 +61,9 @@ pub fn the_five(deals: Deals = 18) -> Session {
 // A session of the club grade, which is long enough to pay in full.
 pub fn club_night(take pairs: List<Pair>) -> Session { Session { grade: "club", deals: 24, pairs } }
 
-pub fn in_section(section: Name, entry: Pair) -> Pair { Pair { ..entry, section } }
-
-// Puts Chen in the section `chens`, and every other pair in `others`.
-pub fn chen_apart(session: Session, others: Name, chens: Name) -> Session {
-  pairs = session.pairs.map(entry => {
-    Pair { ..entry, section: if entry.name == "Chen & Diaz" { chens } else { others } }
-  })
-
+// Puts each of the session's pairs in the section that's chosen for its name.
+pub fn in_sections(session: Session, section_of: fn(Str) -> Name) -> Session {
+  pairs = session.pairs.map(entry => Pair { ..entry, section: section_of(entry.name) })
   Session { ..session, pairs }
 }
 
@@ -83,6 +78,12 @@ fn read_session(source: [u8]) -> Session {
 }
 
 // A pair whose more experienced player holds `held` points.
-pub fn pair(name: Name, score: Score, held: Points) -> Pair {
-  Pair { name, score, experience: [0, held] }
+pub fn pair(
+  name: Name,
+  score: Score,
+  held: Points,
+  section: Name? = none,
+  direction: Direction? = none,
+) -> Pair {
+  Pair { name, score, experience: [0, held], section, direction }
 }

@@ -2,7 +2,7 @@
 import bridge_awards { Group, Name, Pair }
 import server/scenarios { CommandResult, run_command, start_command, write_file }
 import /tests/draws { Draw }
-import /tests/samples { chen_apart, club_json, club_with_overall, pair, red_and_blue_json }
+import /tests/samples { club_json, club_with_overall, in_sections, pair, red_and_blue_json }
 import /tests/samples { sample_club, session_json, the_seven, two_winners, two_winners_json }
 import /tests/samples { with_copy }
 
@@ -137,8 +137,9 @@ const why_alike = "differ only in capitals, white space or how an accent is type
 // With two winners, Chen's section would also have no EW pairs.
 test "alike sections are refused, before any complaint about directions" with scenarios {
   slip: Str = each("Red ", "red", "R ed")
+  session = each(the_seven(), two_winners())
   expect_session_refused(
-    chen_apart(each(the_seven(), two_winners()), "Red", slip),
+    in_sections(session, name => if name == "Chen & Diaz" { slip } else { "Red" }),
     "the sections \"Red\" and \"{slip}\" {why_alike}: spell each section one way",
   )
 }
@@ -154,9 +155,7 @@ test "alike pairs are refused, in one section or two" with scenarios {
   )
   var session = with_copy(the_seven(), name, slip)
   if each(false, true) {
-    for at, edit pair in session.pairs {
-      pair.section = if at < 7 { "Red" } else { "Blue" }
-    }
+    session = in_sections(session, entered => if entered == slip { "Blue" } else { "Red" })
   }
 
   message = "the pairs \"{name}\" and \"{slip}\" {why_alike}: enter each pair once"
@@ -173,12 +172,12 @@ test "an exact repeat is called one, even after an alike name" with scenarios {
 
 test "a session with several mistakes is refused for one at a time" with scenarios {
   pairs: List<Pair> = [
-    Pair { ..pair("Ann", 50, 0), section: "Red", direction: :north_south },
-    Pair { ..pair("Di", 50, 0), section: "Red" },
-    Pair { ..pair("Cy", 50, 0), section: "red", direction: :north_south },
-    Pair { ..pair("ANN", 50, 0), section: "Red", direction: :north_south },
+    pair("Ann", 50, 0, section: "Red", direction: :north_south),
+    pair("Di", 50, 0, section: "Red"),
+    pair("Cy", 50, 0, section: "red", direction: :north_south),
+    pair("ANN", 50, 0, section: "Red", direction: :north_south),
     pair("Bob", 50, 0),
-    Pair { ..pair("Ann", 50, 0), section: "Red", direction: :north_south },
+    pair("Ann", 50, 0, section: "Red", direction: :north_south),
   ]
   (grade, entered, message): (Str, Size, Text) = each(
     ("gala", 6, `the club has no grade named "gala"`),
@@ -260,13 +259,13 @@ test "scores, points and percentages may be in quotes, but the deals may not" wi
 // A club and a session for each way to be refused, whose message has this name in it.
 fn refused_inputs(name: Name) -> List<(Club, Session)> {
   plain = pair(name, 50, 0)
-  seated = Pair { ..pair("{name} too", 50, 0), section: name, direction: :east_west }
+  seated = pair("{name} too", 50, 0, section: name, direction: :east_west)
   mistakes: List<List<Pair>> = [
     [plain, plain],
     [plain, seated],
-    [plain, Pair { ..plain, name: "{name}\r" }],
-    [Pair { ..plain, section: "\t{name}" }, seated],
-    [Pair { ..plain, section: name }, seated],
+    [plain, pair("{name}\r", 50, 0)],
+    [pair(name, 50, 0, section: "\t{name}"), seated],
+    [pair(name, 50, 0, section: name), seated],
     [seated],
   ]
 
