@@ -1,4 +1,4 @@
-import ../tests/samples { club_json, sample_club }
+import ../tests/samples { club_json, club_json_with, sample_club }
 
 test "a grade is found by its exact name" {
   expect sample_club().grade("championship")?.points_per_table == 0.25
@@ -21,13 +21,18 @@ test "the minimum size holds even where there's a row for fewer pairs" {
   expect strict.place_row(5)?.from_pairs == 4
 }
 
-// Returns what's wrong with the example's tables once `from` has been changed to `to`.
-fn complaint(from: Str, to: Str) -> Text {
-  _ = json.decode_strict<Club>(club_json.replace(from, to)) catch e {
-    return "{e.path}: {e.reason}"
-  }
-
+// Returns what's wrong with this club's file.
+fn complaint_about(source: [u8]) -> Text {
+  _ = json.decode_strict<Club>(source) catch e { return "{e.path}: {e.reason}" }
   "nothing"
+}
+
+// Returns what's wrong with the example's tables once `from` has been changed to `to`.
+fn complaint(from: Str, to: Str) -> Text { complaint_about(club_json.replace(from, to)) }
+
+// Returns what's wrong once the club grade, which is grades[0], has this setting.
+fn grade_complaint(key: Str, value: Str) -> Text {
+  complaint_about(club_json_with("club", [(key, value)]))
 }
 
 test "groups have to narrow from an open one" {
@@ -59,30 +64,31 @@ test "a lower place can't pay more, and no amount can be negative" {
   expect complaint("[100, 70]", "[70, 100]")
     == "places[1].percents: can't pay a place more than the one before it"
   expect complaint("[100]", "[100.01]") == "places[0].percents[0]: must be from 0 to 100"
-  expect complaint("1.50", "-1.50") == "grades[0].cap: can't be negative"
+  expect grade_complaint("cap", "-1.50") == "grades[0].cap: can't be negative"
 }
 
 test "a cap has to be in whole hundredths" {
-  expect complaint("1.50", "1.505") == "grades[0].cap: must have at most 2 digits after the point"
+  expect grade_complaint("cap", "1.505")
+    == "grades[0].cap: must have at most 2 digits after the point"
 }
 
 test "a cap may be in quotes, and one that's null is no cap" {
   (written, cap): (Str, Points?) = each((`"1.25"`, 1.25), ("null", none))
-  expect json.decode_strict<Club>(club_json.replace("1.50", written)).grades[0].cap == cap
+  expect json.decode_strict<Club>(club_json_with("club", [("cap", written)])).grades[0].cap == cap
 }
 
 test "an overall rate is written like any other rate" {
-  path = "grades[0].overall_points_per_table"
-  expect complaint("0.10", `0.10, "overall_points_per_table": "0.1234"`) == "nothing"
-  expect complaint("0.10", `0.10, "overall_points_per_table": -1`) == "{path}: can't be negative"
-  expect complaint("0.10", `0.10, "overall_points_per_table": 0.12345`)
-    == "{path}: must have at most 4 digits after the point"
+  key = "overall_points_per_table"
+  expect grade_complaint(key, `"0.1234"`) == "nothing"
+  expect grade_complaint(key, "-1") == "grades[0].{key}: can't be negative"
+  expect grade_complaint(key, "0.12345")
+    == "grades[0].{key}: must have at most 4 digits after the point"
 }
 
 test "a minimum award is written like any other amount of points" {
   (written, minimum): (Str, Points?) = each(("0.25", 0.25), (`"0.25"`, 0.25), ("null", none))
-  tables = club_json.replace("1.50", `1.50, "minimum_award": ` + written)
-  expect json.decode_strict<Club>(tables).grades[0].minimum_award == minimum
+  source = club_json_with("club", [("minimum_award", written)])
+  expect json.decode_strict<Club>(source).grades[0].minimum_award == minimum
 }
 
 test "a minimum is refused just if it's above its own grade's cap" {
@@ -93,7 +99,7 @@ test "a minimum is refused just if it's above its own grade's cap" {
     ("5.00", "4.50", false),  // This is above the other grade's cap, and group C's.
     ("null", "1000000", false),
   )
-  expect complaint("1.50", "{cap}, \"minimum_award\": {minimum}")
+  expect complaint_about(club_json_with("club", [("cap", cap), ("minimum_award", minimum)]))
     == if is_refused { "grades[0]: minimum_award can't be above cap" } else { "nothing" }
 }
 
@@ -109,8 +115,9 @@ test "a count starts at 1, and a rate, a percentage or a limit at 0" {
     == "deals[0].from_deals: must be at least 1"
   expect complaint(`"from_pairs": 3`, `"from_pairs": 0`)
     == "places[0].from_pairs: must be at least 1"
-  expect complaint("0.10", "-0.0001") == "grades[0].points_per_table: can't be negative"
-  expect complaint("60", "-0.01") == "deals[0].percent: can't be negative"
+  expect grade_complaint("points_per_table", "-0.0001")
+    == "grades[0].points_per_table: can't be negative"
+  expect complaint(`"percent": 60`, `"percent": -0.01`) == "deals[0].percent: can't be negative"
   expect complaint("[100]", "[-0.01]") == "places[0].percents[0]: must be from 0 to 100"
   expect complaint(`"under": 100`, `"under": -0.01`) == "groups[2].under: can't be negative"
 }

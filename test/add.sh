@@ -29,11 +29,12 @@ fn main() {
   Console.print(report.text(bridge_awards.award_session(club, session)).trim_end())
 
   in_red = session_json.replace(`"score"`, `"section": "Red", "score"`)
+  lavish = club_json.replace(`"points_per_table": 0.10`, `"points_per_table": 9000000000`)
   print_awards(club_json, session_json)
   print_awards(club_json, session_json.replace("Adams & Baker", "Chen & Diaz"))
   print_awards(club_json, session_json.replace(`"club"`, `"Club"`))
   print_awards(club_json, in_red.replace(`"Red", "score": 62.50`, `"red", "score": 62.50`))
-  print_awards(club_json.replace("0.10", "9000000000"), session_json)
+  print_awards(lavish, session_json)
 }
 STET
 

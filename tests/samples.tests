@@ -24,6 +24,23 @@ pub const red_and_blue_json: Str = `
   ]}
   `
 
+// The example club's file, with new settings on the group or the grade that's named `owner`. Each
+// is a key and its value as JSON, which needn't be valid. It replaces any that has the same key.
+pub fn club_json_with(owner: Str, settings: [(Str, Str)]) -> List<u8> {
+  start = "\{\"name\": \"{owner}\""
+  (before, some(rest)) = club_json.cut_bytes(start) else panic("the example has that name")
+  (members, some(after)) = rest.cut('}') else panic("the example is JSON")
+
+  var out = concat([before, start])
+  for member in members.split(',') {
+    is_replaced = settings.any(((key, _)) => member.contains("\"{key}\""))
+    if not member.is_empty() and not is_replaced { out.extend(concat([",", member])) }
+  }
+
+  for (key, value) in settings { out.extend(", \"{key}\": {value}") }
+  concat([out, "}", after])
+}
+
 pub fn sample_club() -> Club {
   json.decode_strict<Club>(club_json) catch e { panic("the example can be read: {e}") }
 }
