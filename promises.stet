@@ -207,7 +207,8 @@ pub proof fn the_working_follows_the_tables(
         results.grade.points_per_table == purse.points_per_table
       })
       and purse.half_tables == seated
-      and purse.full_award.units == purse.points_per_table.units * (seated * 5) * for_deals.units
+      and purse.full_award.units
+        == points.exact_full_award(purse.points_per_table.units, seated, for_deals.units)
       and club.place_row(pairs)?.percents == purse.percents
       and prize.percent.units == purse.pooled_percent(placing.place - 1, placing.sharing)
       and (prize.raised_from else prize.uncapped).units == points.rounded_share(

@@ -5,7 +5,7 @@ must only panic explicitly
 
 import ./club { Club, Grade, Group, Name }
 import ./names
-import ./points { Points }
+import ./points { Points, exact_full_award, largest_full_award }
 import ./purse { Prize, Purse, higher_is_due_no_less }
 import ./scores { Field, Score }
 import ./scope { Scope }
@@ -80,7 +80,7 @@ fn find_payout(
     == (pairs >= club.minimum_pairs
       and club.deal_band(deals) is some(band)
       and scope.rate(grade) is some(rate)
-      and rate.units * (seated * 5) * band.percent.units > Int.max_value())
+      and exact_full_award(rate.units, seated, band.percent.units) > largest_full_award)
 
   row = club.place_row(pairs) else return :too_few_pairs
   band = club.deal_band(deals) else return :too_few_deals
@@ -150,7 +150,7 @@ pub spec fn TooLarge.is_true(self, club: Club, grade: Grade, session: Session) -
   }
 }
 
-// Whether the group gives awards, and its full award is above 9,223,372,036.854775807 points.
+// Whether the group gives awards, and its full award is more than an ExactPoints holds.
 pub spec fn is_too_large(
   club: Club,
   grade: Grade,
@@ -163,7 +163,7 @@ pub spec fn is_too_large(
   pairs >= club.minimum_pairs
     and club.deal_band(session.deals) is some(band)
     and scope.rate(grade) is some(rate)
-    and rate.units * (seated * 5) * band.percent.units > 9_223_372_036_854_775_807
+    and exact_full_award(rate.units, seated, band.percent.units) > largest_full_award
 }
 
 // Whether this holds just the scores of its scope's pairs that compete in the group, and pays by
@@ -196,7 +196,8 @@ pub spec fn Payout.follows_tables(
       and scope.rate(grade) == purse.points_per_table
       and purse.half_tables == seated
       and purse.deals_percent == band.percent
-      and purse.full_award.units == purse.points_per_table.units * (seated * 5) * band.percent.units
+      and purse.full_award.units
+        == exact_full_award(purse.points_per_table.units, seated, band.percent.units)
       and purse.percents == row.percents
       and purse.rounding == club.rounding
       and purse.cap == lower_cap(grade.cap, group.cap)

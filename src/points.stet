@@ -13,11 +13,11 @@ pub type ExactPoints = Decimal(9) where it >= 0
 pub type Rounding = up | down | nearest
 
 // Returns what a place that pays 100% is worth, or none if that's more than an ExactPoints holds.
-// Two of the `seated` pairs make a table, and an odd pair makes half of one.
 pub fn full_award(per_table: PointsPerTable, seated: Size, deals_percent: Percent) -> ExactPoints? {
-  spec exact = per_table.units * (seated * 5) * deals_percent.units
-  claim if result is some(award) { award.units == exact } else { exact > Int.max_value() }
+  spec exact = exact_full_award(per_table.units, seated, deals_percent.units)
+  claim if result is some(award) { award.units == exact } else { exact > largest_full_award }
 
+  // Two pairs make a table, so each is five tenths of one.
   tenths_of_tables = seated * 5
   product = i128(per_table.units) * tenths_of_tables
   units = try product.checked_mul(deals_percent.units)
@@ -29,7 +29,7 @@ pub fn share(full: ExactPoints, percent: Percent, sharing: Size, rounding: Round
   require sharing >= 1, percent.units <= sharing * 100_00
   claim result.units == rounded_share(full.units, percent.units, sharing, rounding)
 
-  // This product has 13 decimal places, of which 11 are rounded away.
+  // This product has 13 decimal places, and a hundredth has two, so 11 are rounded away.
   total = i128(full.units) * percent.units
   divisor = i128(sharing) * 100_000_000_000
   mode: Round = match rounding {
@@ -42,9 +42,28 @@ pub fn share(full: ExactPoints, percent: Percent, sharing: Size, rounding: Round
   Points.units(Int(hundredths))
 }
 
+// What follows is only for claims. It shares no number with the code above, so that one slip can't
+// change both.
+
+const one_point = 1_000_000_000  // In the units of an ExactPoints.
+const hundred_percent = 100_00   // 100%, in the units of a Percent.
+
+// A hundredth of a point, in the units of a full award times a percentage.
+const hundredth = one_point * hundred_percent / 100
+
+// The most that an ExactPoints holds, in its units, which is about 9.2 billion points.
+pub const largest_full_award = 9_223_372_036_854_775_807
+
+// What `full_award` should return, with each Decimal given as its units. The tables are counted in
+// tenths, which gives the product the nine places of an ExactPoints.
+pub spec fn exact_full_award(per_table: Int, seated: Int, deals_percent: Int) -> Int {
+  tenths_of_a_table_per_pair = 5
+  per_table * (seated * tenths_of_a_table_per_pair) * deals_percent
+}
+
 // What `share` should return, with each Decimal given as its units.
 pub spec fn rounded_share(full: Int, percent: Int, sharing: Int, rounding: Rounding) -> Int {
-  if sharing < 1 { 0 } else { rounded(full * percent, sharing * 100_000_000_000, rounding) }
+  if sharing < 1 { 0 } else { rounded(full * percent, sharing * hundredth, rounding) }
 }
 
 spec fn rounded(numerator: Int, divisor: Int, rounding: Rounding) -> Int {
@@ -61,7 +80,7 @@ spec fn rounded(numerator: Int, divisor: Int, rounding: Rounding) -> Int {
 pub proof fn rounding_stays_close(full: Int, percent: Int, sharing: Int, rounding: Rounding) {
   require full >= 0, percent >= 0, sharing >= 1
 
-  spec hundredth_each = sharing * 100_000_000_000
+  spec hundredth_each = sharing * hundredth
   spec gain = rounded_share(full, percent, sharing, rounding) * hundredth_each - full * percent
   claim match rounding {
     :up => 0 <= gain < hundredth_each
@@ -94,16 +113,16 @@ pub proof fn rounding_keeps_order(
 proof fn compare_with_one_place(total: Int, sharing: Int, alone: Int, rounding: Rounding) {
   require total >= 0, sharing >= 1, alone >= 0
 
-  spec shared = rounded(total, sharing * 100_000_000_000, rounding)
-  spec single = rounded(alone, 100_000_000_000, rounding)
+  spec shared = rounded(total, sharing * hundredth, rounding)
+  spec single = rounded(alone, hundredth, rounding)
   claim if total >= alone * sharing { shared >= single }
   claim if total <= alone * sharing { shared <= single }
 
   // The amounts at which rounding changes its answer keep their order when they're scaled.
-  spec boundary = single * 100_000_000_000
+  spec boundary = single * hundredth
   scaling_keeps_order(shared, single, sharing)
   scaling_keeps_order(alone, boundary, sharing)  // Where `down` begins, and `up` ends.
-  scaling_keeps_order(alone, boundary + 100_000_000_000, sharing)  // Where `down` ends.
-  scaling_keeps_order(alone, boundary - 100_000_000_000, sharing)  // Where `up` begins.
-  scaling_keeps_order(alone, boundary + 50_000_000_000, sharing)  // Where `nearest` ends.
+  scaling_keeps_order(alone, boundary + hundredth, sharing)  // Where `down` ends.
+  scaling_keeps_order(alone, boundary - hundredth, sharing)  // Where `up` begins.
+  scaling_keeps_order(alone, boundary + hundredth / 2, sharing)  // Where `nearest` ends.
 }

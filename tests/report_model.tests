@@ -36,8 +36,9 @@ fn model_purse(purse: Purse, contest: Contest, club: Club, results: Results) -> 
     award.placings.any(placing => placing.group == contest.group)
   })
 
+  tenths_of_tables = seated * 10 / 2
   var out = "  Full award: {figure(rate.units, 4)} a table"
-  out += " x {figure(seated * 5, 1)} table{if seated == 2 { "" } else { "s" }}"
+  out += " x {figure(tenths_of_tables, 1)} table{if seated == 2 { "" } else { "s" }}"
   out += " x {figure(for_deals.units, 2)}% for the deals = {figure(purse.full_award.units, 9)}\n"
 
   out += "  Places pay:"
