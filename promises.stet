@@ -67,10 +67,11 @@ pub proof fn pairs_are_ranked_in_their_groups(
   prove results.awards[at].lists_its_contests(club, results.grade)
 
   // These are the two lines that the group has, if the pair is also ranked overall.
-  if pair.competes_in(group) and results.grade.overall_points_per_table is not none {
-    prove placings[2 * level].group == group.name
-      and placings[2 * level].scope == :field(pair.field())
-    prove placings[2 * level + 1].group == group.name and placings[2 * level + 1].scope is :overall
+  if pair.competes_in(group) and ranks_overall(results.grade) {
+    spec lines_above = lines_for(level, has_overall: true)
+    spec (in_field, overall) = (placings[lines_above], placings[lines_above + 1])
+    prove in_field.group == group.name and in_field.scope == :field(pair.field())
+    prove overall.group == group.name and overall.scope is :overall
   }
 }
 
@@ -142,7 +143,7 @@ pub proof fn the_source_is_the_highest_group_that_paid(
   a_name_stands_for_one_group(club)
   prove every line, placing in award.placings {
     every index, group in club.groups {
-      (placing.group == group.name) == (index == level_of(line, results.grade))
+      (placing.group == group.name) == (index == level_of(line, ranks_overall(results.grade)))
     }
   }
 }
@@ -292,7 +293,7 @@ pub proof fn doing_better_never_costs_points(
 
   spec theirs = results.awards[other]
   if theirs.placings.find_where(placing => placing.points() == theirs.points) is some(line) {
-    spec group = club.groups[level_of(line, results.grade)]
+    spec group = club.groups[level_of(line, ranks_overall(results.grade))]
     find_contest(results, club, session, at, group, results.awards[at].placings[line])
     find_contest(results, club, session, other, group, theirs.placings[line])
     if results.contest_of(theirs.placings[line]) is some(contest) {
@@ -434,7 +435,7 @@ pub proof fn the_minimum_never_lowers_an_award(
   spec plain_placings = plain.awards[at].placings
   claim placings.size == plain_placings.size
   claim every line, placing in placings { placing.points() >= plain_placings[line].points() } by {
-    spec group = club.groups[level_of(line, results.grade)]
+    spec group = club.groups[level_of(line, ranks_overall(results.grade))]
     the_minimum_never_lowers_a_placing(
       results,
       club,

@@ -58,27 +58,38 @@ spec fn are_contests_of_scope(
     }
 }
 
-// Whether these are a score's placings in each contest, with each overall one after the field's.
+spec fn ranks_overall(grade: Grade) -> Bool { grade.overall_points_per_table is not none }
+
+// A pair's placings go from the top group down, and a group's `level` is its index in the club. If
+// the session is ranked overall too, each group has two lines: first the field's, then the overall.
+spec fn lines_for(groups: Int, has_overall: Bool) -> Int {
+  if has_overall { 2 * groups } else { groups }
+}
+
+spec fn level_of(line: Int, has_overall: Bool) -> Int {
+  if has_overall { line / 2 } else { line }
+}
+
+spec fn is_overall_line(line: Int, has_overall: Bool) -> Bool { has_overall and line % 2 == 1 }
+
+// Whether these are a score's placings in each of the field's contests, and in any overall ones.
 spec fn are_placings_in(
   placings: [Placing],
   score: Score,
   in_field: [Contest],
   overall: [Contest],
 ) -> Bool {
-  if overall.size == 0 {
-    placings.size == in_field.size
-      and every line, placing in placings { in_field[line].gives(score, placing) }
-  } else {
-    placings.size == 2 * in_field.size
-      and in_field.size <= overall.size
-      and every line, placing in placings {
-        if line % 2 == 0 {
-          in_field[line / 2].gives(score, placing)
-        } else {
-          overall[line / 2].gives(score, placing)
-        }
+  has_overall = overall.size > 0
+  placings.size == lines_for(in_field.size, has_overall)
+    and (if has_overall { in_field.size <= overall.size })
+    and every line, placing in placings {
+      level = level_of(line, has_overall)
+      if is_overall_line(line, has_overall) {
+        overall[level].gives(score, placing)
+      } else {
+        in_field[level].gives(score, placing)
       }
-  }
+    }
 }
 
 // Whether the pair is ranked where it should be, by these contests, and has the largest award.
@@ -93,19 +104,14 @@ spec fn Award.is_for(self, club: Club, grade: Grade, contests: [Contest]) -> Boo
 // Whether the placings go from the top group to the pair's own, each in its field and any overall.
 spec fn Award.lists_its_contests(self, club: Club, grade: Grade) -> Bool {
   groups = @pair.own_group(club) + 1
-  if grade.overall_points_per_table is none {
-    @placings.size == groups and every line, placing in @placings {
-      placing.group == club.groups[line].name and placing.scope == :field(@pair.field())
-    }
-  } else {
-    @placings.size == 2 * groups and every line, placing in @placings {
-      placing.group == club.groups[line / 2].name
-        and if line % 2 == 0 {
-          placing.scope == :field(@pair.field())
-        } else {
-          placing.scope is :overall
-        }
-    }
+  has_overall = ranks_overall(grade)
+  @placings.size == lines_for(groups, has_overall) and every line, placing in @placings {
+    placing.group == club.groups[level_of(line, has_overall)].name
+      and if is_overall_line(line, has_overall) {
+        placing.scope is :overall
+      } else {
+        placing.scope == :field(@pair.field())
+      }
   }
 }
 
@@ -126,9 +132,4 @@ pub spec fn Award.is_first_paid_in(self, line: Int) -> Bool {
   0 <= line < @placings.size
     and @placings[line].points() == @points
     and every earlier in 0..line { @placings[earlier].points() < @points }
-}
-
-// The index of the group that a line of a pair's working is about.
-spec fn level_of(line: Int, grade: Grade) -> Int {
-  if grade.overall_points_per_table is none { line } else { line / 2 }
 }
