@@ -73,7 +73,7 @@ test "a cap has to be in whole hundredths" {
 }
 
 test "a cap may be in quotes, and one that's null is no cap" {
-  (written, cap): (Str, Points?) = each((`"1.25"`, 1.25), ("null", none))
+  (written, cap): (Str, Cap?) = each((`"1.25"`, 1.25), ("null", none))
   expect json.decode_strict<Club>(club_json_with("club", [("cap", written)])).grades[0].cap == cap
 }
 

@@ -3,7 +3,7 @@
 
 must only panic explicitly
 
-import ./club { Club, Grade, Group, Name }
+import ./club { Cap, Club, Grade, Group, Name }
 import ./names
 import ./points { Points, exact_full_award, largest_full_award }
 import ./purse { Prize, Purse, higher_is_due_no_less }
@@ -106,7 +106,7 @@ fn find_payout(
   })
 }
 
-fn lower_cap(first: Points?, second: Points?) -> Points? {
+fn lower_cap(first: Cap?, second: Cap?) -> Cap? {
   claim result == first or result == second
   claim if first is some(cap) { result is some(lower) and lower <= cap }
   claim if second is some(cap) { result is some(lower) and lower <= cap }

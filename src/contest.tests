@@ -48,7 +48,7 @@ test "a short session pays less, and one that's too short pays nothing" {
 }
 
 test "the lower of the grade's cap and the group's applies" {
-  (grade_cap, group_cap, expected): (Points?, Points?, Points) = each(
+  (grade_cap, group_cap, expected): (Cap?, Cap?, Points) = each(
     (none, none, 0.30),
     (0.20, none, 0.20),
     (none, 0.20, 0.20),

@@ -13,6 +13,8 @@ pub data Purse {
   full_award: ExactPoints,
   percents: PlacePercents,
   rounding: Rounding,
+  // The lower of the grade's cap and the group's. This isn't a `Cap`, since a caller may build a
+  // purse of its own, with a cap of 0.
   cap: Points?,
   minimum_award: Points? = none,  // This is none if the grade has none, or the full award is 0.
 }

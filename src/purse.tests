@@ -35,7 +35,6 @@ test "a cap applies to each pair's share" {
   expect purse(cap: 0.50).prize(Standing { ahead: 0, sharing: 2 })
     == Prize { percent: 170, uncapped: 0.55, points: 0.50 }
   expect purse(cap: 0.50).pays(2) == 0.46
-  expect purse(cap: 0).pays(1) == 0
 }
 
 test "only a paid place whose share is below the minimum is raised" {
@@ -58,5 +57,10 @@ test "a place that's listed at 0% isn't raised" {
 test "a cap holds even if the minimum is above it" {
   expect purse(cap: 0.50, minimum_award: 0.60).prize(Standing { ahead: 1, sharing: 1 })
     == Prize { percent: 70, raised_from: 0.46, uncapped: 0.60, points: 0.50 }
+}
+
+// No club can have a cap of 0, but a caller can build such a Purse and ask it for a prize.
+test "a purse with a cap of 0 pays nothing, even with a minimum" {
+  expect purse(cap: 0).pays(1) == 0
   expect purse(cap: 0, minimum_award: 0.60).pays(1) == 0
 }

@@ -1,5 +1,5 @@
 // The caps on a grade and on a group, and how they meet the minimum award.
-import ../bridge_awards { Points, Score, Session }
+import ../bridge_awards { Cap, Points, Score, Session }
 import ./outcomes { block, paid, report_on, winners }
 import ./samples { club_night, club_with_minimum, pair, sample_club, the_seven, two_winners }
 
@@ -16,7 +16,7 @@ test "a group's cap doesn't limit what its pairs win in a higher group" {
 }
 
 test "the smallest cap still pays each placed pair, and no cap cuts nothing" {
-  (cap, expected): (Points?, List<Points>) =
+  (cap, expected): (Cap?, List<Points>) =
     each((0.01, [0.01, 0.01, 0, 0.01, 0.01, 0, 0]), (none, [0.21, 0.35, 0, 0.21, 0.14, 0, 0]))
   var club = sample_club()
   club.grades[0].cap = cap

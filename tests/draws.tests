@@ -1,6 +1,6 @@
 // Makes up clubs and sessions for the generated tests. Every one of them can be awarded.
 import random { Rng }
-import ../src/club { Club, DealBand, Grade, Group, Name, PlacePercent, PlaceRow }
+import ../src/club { Cap, Club, DealBand, Grade, Group, Name, PlacePercent, PlaceRow }
 import ../src/points { Percent, Points, PointsPerTable, Rounding }
 import ../src/scores { Score }
 import ../src/session { Direction, Pair, Session }
@@ -60,7 +60,7 @@ fn draw_percents(edit rng: Rng) -> List<PlacePercent> {
   List.filled_by(paid, _ => PlacePercent.units(amount(edit rng, 100_00))).sorted().reversed()
 }
 
-fn draw_cap(edit rng: Rng) -> Points? {
+fn draw_cap(edit rng: Rng) -> Cap? {
   if rng.chance(0.6) { return none }
   Points.units(max(amount(edit rng, one_of(edit rng, [1_50, 2000_00])), 1))
 }
