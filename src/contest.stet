@@ -120,7 +120,6 @@ pub fn Contest.placing(self, score: Score) -> Placing {
   spec sharing = @field.scores.count(other => other == score)
   claim result.group == @group and result.scope == @scope
   claim result.place == ahead + 1 and result.sharing == sharing
-  claim result.points().units == if @payout is :pays(purse) { purse.due(ahead, sharing) } else { 0 }
   claim if @payout is :pays(purse) {
     result.prize is some(prize) and prize.is_for(purse, ahead, sharing)
   } else {

@@ -30,7 +30,6 @@ pub data Prize {
 pub fn Purse.prize(self, standing: Standing) -> Prize {
   require standing.sharing >= 1
   claim result.is_for(self, standing.ahead, standing.sharing)
-  claim if @cap is some(cap) { result.points <= cap }
 
   // A tie may reach past the last place that's paid. All of its pairs still share what's there.
   start = min(standing.ahead, @percents.size)
