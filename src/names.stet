@@ -37,8 +37,9 @@ pub fn find_alike(names: [Name]) -> (Name, Name)? {
 // The white space goes first, since it may stand between a letter and its accent.
 fn key(name: Str) -> Text { unicode.name_key(unicode.words(name).join("")) }
 
-// Writes each control character but a tab as `\xhh`, as the command's errors do. A line break or an
-// escape in a name could otherwise garble the message that quotes it.
+// Writes each control character but a tab as `\xhh`. A line break or an escape in a name could
+// otherwise garble the message that quotes it. The command escapes its own errors in the same way,
+// but a caller's don't go through the command, and a library can't use `system.unquoted_line`.
 pub fn escaped(message: Str) -> Text {
   var out = ""
   for char in message.chars {

@@ -52,6 +52,8 @@ fn run(options: Options) {
 }
 
 // Prints the message on standard error, with any control characters escaped, and returns the code.
+// The library has already escaped its refusals, which this leaves as they are, but the other
+// messages quote a file's name.
 fn report_error(exit_code: u8, message: Str) -> u8 {
   io.report(exit_code, "bridge_awards: {system.unquoted_line(message)}")
 }

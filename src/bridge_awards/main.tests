@@ -1,6 +1,6 @@
 // These tests run the real main on a simulated machine.
 import bridge_awards { Group, Name, Pair }
-import server/scenarios { CommandResult, run_command, start_command }
+import server/scenarios { CommandResult, run_command, start_command, write_file }
 import /tests/draws { Draw }
 import /tests/samples { club_json, club_json_with, club_night, club_with_overall, in_sections }
 import /tests/samples { pair, red_and_blue_json, sample_club, session_json, the_seven }
@@ -252,6 +252,14 @@ test "a refusal escapes a line break in a name, but not a tab" with scenarios {
   (name, shown): (Name, Str) = each(("A\nB", `A\x0aB`), ("A\tB", "A\tB"))
   expect run_on(session: json.encode(club_night([pair(name, 50, 0), pair(name, 50, 0)])))
     == refusal("the pair \"{shown}\" is listed more than once")
+}
+
+test "a refusal escapes a line break in a file's name" with scenarios {
+  with_files(() => {
+    write_file("a\nb.json", club_json_with("C", [("cap", "-1")]))
+    expect run_command("'a\nb.json' session.json")
+      == refusal(`a\x0ab.json: groups[2].cap: can't be negative`)
+  })
 }
 
 // A club and a session for each way to be refused, whose message has this name in it.
