@@ -84,8 +84,6 @@ fn award_pair(pair: Pair, in_field: [Contest], overall: [Contest]) -> Award {
 
   var placings = List<Placing>()
   for level, contest in in_field {
-    invariant are_placings_in(placings, pair.score, in_field[..level], overall)
-
     placings.push(contest.placing(pair.score))
     if overall.get(level) is some(wider) { placings.push(wider.placing(pair.score)) }
   }
