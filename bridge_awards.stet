@@ -14,9 +14,9 @@ import ./src/contest
 import ./src/fields
 import ./src/points
 import ./src/purse
-import ./src/scores
 import ./src/refusal
 import ./src/scope
+import ./src/scores
 import ./src/session
 
 // Returns each pair's award with all of its working, or refuses the session.

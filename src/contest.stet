@@ -7,8 +7,8 @@ import ./club { Cap, Club, Grade, Group, Name }
 import ./names
 import ./points { Points, exact_full_award, largest_full_award }
 import ./purse { Prize, Purse, higher_is_due_no_less }
-import ./scores { Field, Score }
 import ./scope { Scope }
+import ./scores { Field, Score }
 import ./session { FieldId, Pair, Session }
 
 pub data Contest {
